@@ -1,0 +1,32 @@
+// How a person decides. A decision is a function of its Grounds, so nothing else can enter it.
+import ./cast { Who }
+import ./evidence { Scrap, Weight, Word }
+
+// The two things that anyone can be seen to have done.
+pub type Step = joined | left
+
+pub data Sighting { who: Who, step: Step }
+
+pub data Grounds { who: Who, scrap: Scrap, heard: List<Word> = [], sightings: List<Sighting> = [] }
+
+// Someone in the queue counts for as much as they're respected. Someone who has given up on it
+// counts a little against.
+pub fn Sighting.weight(self) -> Weight {
+  claim if @step == :joined { result > 0 } else { result < 0 }
+
+  match @step {
+    :joined => @who.respect
+    :left => -1
+  }
+}
+
+pub fn Grounds.weight_of(self, word: Word) -> Weight { word.weight(@who, @scrap) }
+
+pub fn Grounds.weight_of_words(self) -> Int { @heard.sum(word => Int(@weight_of(word))) }
+
+pub fn Grounds.balance(self) -> Int {
+  @scrap.weight() + @weight_of_words() + @sightings.sum(seen => Int(seen.weight()))
+}
+
+// On a tie, people have better things to do than queue.
+pub fn Grounds.favour_queuing(self) -> Bool { @balance() > 0 }
