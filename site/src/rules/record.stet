@@ -1,0 +1,28 @@
+// The record of the morning's decisions, oldest first, and what can be read from it.
+import ./cast { Who }
+import ./grounds { Grounds, Sighting, Step }
+
+// `step` is none if they thought it over and stayed as they were. Minutes count from eleven.
+pub data Decision { minute: Int, grounds: Grounds, step: Step? }
+
+pub fn Decision.who(self) -> Who { @grounds.who }
+
+// The place in the record of the last time that `who` joined or left.
+pub fn last_move(record: [Decision], who: Who) -> Int? {
+  record.find_last_where(decision => decision.who() == who and decision.step is not none)
+}
+
+pub fn last_step(record: [Decision], who: Who) -> Step? { record[try last_move(record, who)].step }
+
+pub fn last_grounds(record: [Decision], who: Who) -> read Grounds? {
+  record[try record.find_last_where(decision => decision.who() == who)].grounds
+}
+
+// What there is to see of the people in `watched`. Someone who has never queued tells you nothing.
+pub fn sightings(record: [Decision], watched: [Who]) -> List<Sighting> {
+  claim every seen: Sighting {
+    result.has(seen) == (watched.has(seen.who) and last_step(record, seen.who) == seen.step)
+  }
+
+  watched.filter_map(who => Sighting { who, step: try last_step(record, who) })
+}

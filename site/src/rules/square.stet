@@ -1,0 +1,131 @@
+// The town square, where people arrive, look at each other and make up their minds.
+import ./cast { Who }
+import ./evidence { Scrap, Word }
+import ./grounds { Grounds, Step }
+import ./queue { Queue, keeps_order }
+import ./record { Decision, last_grounds, last_step, sightings }
+
+// One person's part in a morning. Nobody can take in a whole square, so `can_see` has the few
+// faces that they pick out.
+pub data Part { scrap: Scrap, can_see: List<Who> = [], arrives_at: Int = 0 }
+
+pub type Parts = Map<Who, Part>
+
+pub type Square {
+  pub readonly parts: Parts,
+  pub readonly minute: Int = 0,
+  pub readonly queue: Queue = Queue(),
+  pub readonly record: List<Decision> = [],
+  heard: Map<Who, List<Word>> = Map(),
+}
+  // Every decision that has ever been made here kept the rules.
+  claim every at in 0..@record.size { is_sound(@record[at], @record[..at], @parts) }
+  // The queue holds just those whose last step was to join it.
+  claim every who: Who { @queue.has(who) == (last_step(@record, who) == Step.joined) }
+
+// The rules for one decision, given those that came before it.
+pub spec fn is_sound(decision: Decision, earlier: [Decision], parts: Parts) -> Bool {
+  grounds = decision.grounds
+  part = parts.get(grounds.who) else return false
+  was_queuing = last_step(earlier, grounds.who) == Step.joined
+
+  is_own_evidence = grounds.scrap == part.scrap
+  is_what_they_saw = grounds.sightings == sightings(earlier, part.can_see)
+  has_changed = last_grounds(earlier, grounds.who) != grounds
+  follows = match decision.step {
+    some(:joined) => grounds.favour_queuing() and not was_queuing
+    some(:left) => not grounds.favour_queuing() and was_queuing
+    none => grounds.favour_queuing() == was_queuing
+  }
+
+  is_own_evidence and is_what_they_saw and has_changed and follows
+}
+
+pub fn Square.new(take parts: Parts) -> Square { Square { parts } }
+
+pub fn Square.is_present(self, who: Who) -> Bool {
+  @parts.get(who) is some(part) and part.arrives_at <= @minute
+}
+
+pub fn Square.present(self) -> List<Who> { @parts.keys().filter(who => @is_present(who)) }
+
+// Those who are queuing for their money, and not for the bus.
+pub fn Square.depositors(self) -> List<Who> {
+  @queue.people.filter(who => @parts[who].scrap != :ticket)
+}
+
+// All that `who` has to go on at this moment.
+pub fn Square.grounds_of(self, who: Who) -> Grounds {
+  part = @parts[who]
+  heard = @heard.get(who) else []
+  Grounds { who, scrap: part.scrap, heard, sightings: sightings(@record, part.can_see) }
+}
+
+pub fn Square.has_heard(self, who: Who, word: Word) -> Bool {
+  @heard.get(who) is some(words) and words.has(word)
+}
+
+// To hear the same thing twice is no more evidence than to hear it once.
+pub fn Square.tell(edit self, who: Who, word: Word) {
+  claim every listener: Who {
+    every said: Word {
+      @has_heard(listener, said)
+        == (old @has_heard(listener, said) or (listener == who and said == word))
+    }
+  }
+
+  claim identical(self, Square { ..old self, heard: @heard })
+
+  if not @has_heard(who, word) { @heard.get_or_insert(who, []).push(word) }
+}
+
+// Whether `who` is here, and knows or sees something other than when they last decided.
+pub fn Square.has_news(self, who: Who) -> Bool {
+  @is_present(who) and last_grounds(@record, who) != @grounds_of(who)
+}
+
+// Those who have news as the minute begins think again, one after another. What they do is news to
+// the others in the next minute, so a panic spreads in waves.
+pub fn Square.pass_minute(edit self) {
+  claim keeps_order(old @queue.people, @queue.people)
+  claim @minute == old @minute + 1
+  claim identical(@parts, old @parts) and identical(@heard, old @heard)
+
+  stirred = @parts.keys().filter(who => @has_news(who))
+  prove every later in 0..stirred.size {
+    every earlier in 0..later { stirred[earlier] != stirred[later] }
+  }
+
+  for at, who in stirred {
+    invariant keeps_order(old @queue.people, @queue.people)
+
+    // Nobody has two turns, so nobody can leave and come back within the minute.
+    invariant every later in stirred[at..] { @queue.has(later) == old @queue.has(later) }
+
+    @reconsider(who)
+  }
+
+  @minute += 1
+}
+
+fn Square.reconsider(edit self, who: Who) {
+  claim every other: Who { other == who or @queue.has(other) == old @queue.has(other) }
+  claim keeps_order(old @queue.people, @queue.people)
+
+  if not @has_news(who) { return }
+  grounds = @grounds_of(who)
+  step = step_to_take(@queue.has(who), grounds.favour_queuing())
+  match step {
+    some(:joined) => @queue.join(who)
+    some(:left) => @queue.leave(who)
+    none => {}
+  }
+
+  @record.push(Decision { minute: @minute, grounds, step })
+}
+
+table step_to_take(is_queuing: Bool, wants_to: Bool) -> Step? {
+  false | true  => Step.joined
+  true  | false => Step.left
+  _     | _     => none
+}
