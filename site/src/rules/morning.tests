@@ -1,0 +1,109 @@
+import ./monday
+
+// Monday, at the moment when the clerk comes out.
+fn opening() -> Morning {
+  var morning = Morning(monday.setup())
+  morning.pass_time()
+  morning
+}
+
+fn talk(edit morning: Morning, who: Who, told: Fact? = none) {
+  morning.approach(who)
+  morning.take_leave(told)
+  morning.pass_time()
+}
+
+fn outcome_at_noon(edit morning: Morning) -> Outcome {
+  morning.wait_until_noon()
+  morning.pass_time()
+  expect morning.is_over()
+  morning.outcome()
+}
+
+test "left alone, Monday ends in a run" {
+  var morning = opening()
+  expect morning.square.minute == 35 and morning.turns_left() == 5
+  expect morning.square.depositors()
+    == [:posy, :maud, :crumb, :tubb, :haddock, :plum, :lark, :brace, :tom]
+  expect outcome_at_noon(edit morning) == :run
+}
+
+test "moving the aunt does more than the announcement" {
+  var announced = opening(), persuaded = opening()
+  announced.announce()
+  announced.pass_time()
+  expect outcome_at_noon(edit announced) == :run
+
+  talk(edit persuaded, :wren)
+  talk(edit persuaded, :maud, :late_bus)
+  expect outcome_at_noon(edit persuaded) == :held
+  expect persuaded.square.depositors() == [:posy, :tubb]
+}
+
+test "explaining the suitcase to Posy leaves only the passengers" {
+  var morning = opening()
+  talk(edit morning, :alfie)
+  talk(edit morning, :posy, :explanation(:suitcase))
+  expect outcome_at_noon(edit morning) == :calm
+  expect morning.square.queue.people == [:wren, :lomax]
+}
+
+test "the till holds if it can pay exactly those who are waiting" {
+  for (till, outcome) in [(8, Outcome.run), (9, Outcome.held)] {
+    var morning = Morning(Setup { ..monday.setup(), till })
+    morning.pass_time()
+    expect outcome_at_noon(edit morning) == outcome
+  }
+}
+
+test "a fact can't be told before it's learned, or twice, or to its source" {
+  var morning = opening()
+  morning.approach(:maud)
+  morning.take_leave(:late_bus)
+  expect morning.talking_to == Who.maud and morning.turns_left() == 5
+  morning.take_leave(none)
+  morning.pass_time()
+
+  talk(edit morning, :wren)
+  expect morning.facts() == [:late_bus]
+  expect morning.can_tell(:maud, :late_bus) and not morning.can_tell(:lomax, :late_bus)
+  talk(edit morning, :maud, :late_bus)
+  expect not morning.can_tell(:maud, :late_bus)
+}
+
+test "the clerk does one thing at a time, and only with people who are here" {
+  var morning = opening()
+  morning.approach(:okafor)
+  expect morning.talking_to is none
+  morning.approach(:wren)
+  morning.approach(:alfie)
+  morning.announce()
+  morning.wait()
+  expect morning.met == [:wren] and morning.deeds == []
+
+  morning.take_leave(none)
+  morning.approach(:alfie)
+  expect morning.met == [:wren] and morning.is_clock_running()
+}
+
+test "the announcement is made once, and a latecomer misses it" {
+  var setup = monday.setup()
+  setup.parts[:tom].arrives_at = 36
+  var morning = Morning(setup)
+  for _ in 0..2 {
+    morning.pass_time()
+    morning.announce()
+  }
+
+  expect morning.deeds == [:announce]
+  expect morning.square.has_heard(:maud, :announcement)
+  expect not morning.square.has_heard(:tom, :announcement)
+}
+
+test "nothing can be done after the last turn" {
+  var morning = opening()
+  for _ in 0..5 { talk(edit morning, :tom) }
+  expect morning.is_over()
+  talk(edit morning, :alfie)
+  expect morning.met == [:tom] and morning.square.minute == noon
+}
