@@ -12,15 +12,20 @@ pub table Hunch | weight: Doubt {
   nothing       | 0
   tea_leaves    | 0
   magpie        | 0
+  bunions       | 0
   brass         | -1
   geraniums     | -1
   whistling     | -1
   new_pens      | -1
+  calendar      | -1
   interest      | -2
   cat           | -2
   grandfather   | -2
+  pillars       | -2
   cousin        | -3
   vault         | -3
+  auditor       | -3
+  flood         | -3
 }
 
 // The one private scrap of evidence that a person brings to the square.

@@ -1,0 +1,48 @@
+import ./advice { advice_for }
+
+test "a day is the same whenever it's played, and differs from the next" {
+  expect setup_for(7) == setup_for(7)
+  expect setup_for(7) != setup_for(8)
+}
+
+test "the week gets busier" {
+  expect [1, 2, 3, 4, 5].map(day => setup_for(day).parts.size) == [12, 14, 16, 18, 20]
+}
+
+test "Monday is as good a puzzle as those that are dealt" { expect is_good_puzzle(monday.setup()) }
+
+test "every scare has one witness, and people only watch others who come to town" (day: Day) {
+  parts = setup_for(day).parts
+  for who, part in parts {
+    expect part.can_see.all(other => other != who and parts.has(other))
+    expect Set.of(part.can_see).size == part.can_see.size
+    if part.scrap is :scare(rumour) {
+      expect parts.count((_, other) => other.scrap == :explanation(rumour)) == 1
+    }
+  }
+}
+
+test "a morning is lost by waiting, and won by taking advice" (day: Day) {
+  var idle = Morning(setup_for(day))
+  idle.pass_time()
+  var advised = copy idle
+  idle.wait_until_noon()
+  idle.pass_time()
+  expect idle.square.depositors().size > idle.till
+
+  for _ in 0..advised.turns {
+    if advice_for(advised).person() is some(who) { have_a_word(edit advised, who) }
+  }
+
+  advised.wait_until_noon()
+  advised.pass_time()
+  expect advised.is_over() and advised.square.depositors().size <= advised.till
+}
+
+test "a passenger is always at the front, and the witnesses never queue" (day: Day) {
+  var morning = Morning(setup_for(day))
+  morning.pass_time()
+  scraps = morning.square.queue.people.map(who => morning.scrap_of(who))
+  expect scraps[0] == :ticket and scraps.count(scrap => scrap == :ticket) == 2
+  expect not scraps.any(scrap => scrap is :explanation(_))
+}
