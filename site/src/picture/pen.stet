@@ -71,14 +71,8 @@ pub fn box(
   edge: F64 = 1.4,
   corner: F64 = 0.0,
 ) {
-  (right, bottom) = (x + width, y + height)
   pen.begin_path()
-  pen.move_to(x + corner, y)
-  pen.arc_to(right, y, right, bottom, corner)
-  pen.arc_to(right, bottom, x, bottom, corner)
-  pen.arc_to(x, bottom, x, y, corner)
-  pen.arc_to(x, y, right, y, corner)
-  pen.close_path()
+  pen.round_rect(x, y, width, height, corner)
   finish(pen, color, edge)
 }
 
