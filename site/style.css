@@ -1,5 +1,47 @@
 @import "stet/look";
 
-/* The build works out the page's colors from this one. `stet doc PAGE-PARTS.look` has the other settings, and the classes. */
-@palette { color: #2a5bd7 }
-#square { width: 1000px; aspect-ratio: 1000 / 660; }
+@palette { color: #2c6e55; gray: warm }
+
+:root {
+  --ink: #33261f;
+  --cream: #fbf3de;
+  --baize: #1f3d33;
+  --gold: #e5b23c;
+  --alarm: #a93224;
+  --calm: #25614a;
+  --rule: #d9c9a3;
+  --secondary: #fffdf6;
+  --accent: #f3e5bd;
+  --radius: 6px;
+  --font-sans: "Iowan Old Style", "Palatino Linotype", Georgia, "Liberation Serif", serif;
+  --font-heading: var(--font-sans);
+  --font-size: 16px;
+}
+
+html, body { background: var(--baize); color: var(--ink); }
+h1, h2, h3, p, ul, ol, dl, dd, blockquote, figure { margin: 0; }
+[tabindex="-1"]:focus { outline: none; }
+
+.page { max-width: 1500px; margin: 0 auto; padding: 0 20px 20px; background: none; }
+
+.masthead { display: flex; flex-wrap: wrap; align-items: center; gap: 6px 16px; padding: 10px 0; }
+.masthead h1 { color: var(--cream); font-size: 1.7rem; font-style: italic; letter-spacing: 0; }
+
+/* The square is as wide as it can be while it and the roster still fit the window's height. */
+.morning {
+  display: grid;
+  grid-template: "stage tally" auto "stage desk" auto "roster desk" 1fr
+    / minmax(0, max(640px, (100dvh - 215px) * 1000 / 660)) 360px;
+  justify-content: center;
+  gap: 10px 14px;
+}
+
+.stage { grid-area: stage; align-self: start; overflow: hidden; border: 3px solid var(--cream); border-radius: 8px; }
+#square { display: block; width: 100%; aspect-ratio: 1000 / 660; }
+#square.is-over-someone { cursor: pointer; }
+
+@media (max-width: 860px) {
+  .page { padding: 0 8px 16px; }
+  .masthead h1 { font-size: 1.35rem; }
+  .morning { grid-template: "tally" "stage" "desk" "roster" / minmax(0, 1fr); }
+}

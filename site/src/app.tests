@@ -1,8 +1,65 @@
-import test_tabs { css, open_tab, wait }
+import test_tabs { css, wait }
+import ./helpers {
+  approach, click_square, name_button, open_page, queue, step_outside, talk, tally,
+}
 
-test "the square is drawn" with test_tabs {
-  tab = open_tab("/")
-  wait(100ms)
-  sky = tab.color_at(css("#square"), 500.0, 3.0)
-  expect sky.b > sky.r and sky.a == 255
+with test_tabs
+
+const bus = "It's only a queue for the bus."
+
+test "the queue forms by itself, and then the clock waits for the clerk" {
+  tab = open_page()
+  wait(20s)
+  expect tally(tab) == ["11.35", "5", "9", "3"]
+  expect queue(tab) == [
+    "Miss Wren", "Mr Lomax", "Posy", "Aunt Maud", "Mr Crumb", "Mrs Tubb", "Mrs Haddock",
+    "Canon Plum", "Miss Lark", "Colonel Brace", "Old Tom",
+  ]
+  expect tab.texts(css("#elsewhere li")) == ["Alfie"]
+}
+
+test "a click on someone in the picture shows their card, which gives nothing away" {
+  tab = step_outside()
+  click_square(tab, 287.0, 280.0)
+  expect tab.texts(css("#card hgroup > *"))
+    == ["Aunt Maud", "everybody's aunt · counts for 4", "Not asked yet"]
+  expect tab.count(css(".scales")) == 0 and tally(tab)[1] == "5"
+  click_square(tab, 330.0, 560.0)
+  expect tab.count(css("#card")) == 0
+}
+
+test "a conversation shows what weighs with someone" {
+  tab = step_outside()
+  approach(tab, "Colonel Brace")
+  expect tab.texts(css(".role")) == ["Only copies"]
+  expect tab.texts(css(".for li")) == ["Canon Plum queuing +3", "Mr Crumb queuing +1"]
+  expect tab.texts(css(".against li")) == ["Own hunch −2"]
+  expect tab.texts(css(".balance")) == ["On balance +2, enough to queue"]
+  expect tab.texts(css(".sight")) == ["Can see Canon Plum and Mr Crumb."]
+  expect tab.texts(css(".replies button")) == ["“Good morning, then.”"]
+}
+
+test "the aunt takes her followers with her, and the rest keep their order" {
+  tab = step_outside()
+  talk(tab, "Miss Wren")
+  approach(tab, "Aunt Maud")
+  tab.click("“{bus}”")
+  expect tab.texts(css("blockquote")) == ["Is that all? Well! I was only stretching my legs."]
+  wait(6s)
+  expect queue(tab) == ["Miss Wren", "Mr Lomax", "Posy", "Mrs Tubb"]
+  expect tally(tab) == ["11.45", "3", "2", "3"]
+  expect tab.texts(css(".against li")) == ["Own hunch −1", "Told of the bus −2"]
+}
+
+test "a conversation can't be walked out of, or begun while the clock runs" {
+  tab = step_outside()
+  approach(tab, "Posy")
+  click_square(tab, 287.0, 280.0)
+  expect tab.texts(css("#card h2")) == ["Posy"] and tab.is_disabled(name_button("Aunt Maud"))
+
+  tab.click("“Good morning, then.”")
+  tab.click(name_button("Aunt Maud"))
+  expect tab.is_disabled("Have a word") and tab.count(css("blockquote")) == 0
+  wait(2s)
+  expect tab.is_enabled("Have a word") and tally(tab)[..2] == ["11.40", "4"]
 }

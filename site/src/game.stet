@@ -1,12 +1,21 @@
 // The morning that's being played, and the clock that drives it.
+import ./rules/cast { Who }
 import ./rules/days { setup_for }
+import ./rules/evidence { Fact }
 import ./rules/morning { Morning }
+import ./words/speech
 
 // A minute in which someone joins or leaves lasts long enough to watch.
 const eventful_minute = 850ms
 const quiet_minute = 130ms
 
 pub var morning = Morning(setup_for(1))
+
+// Whose card is showing. It's free to look at anyone's.
+pub var chosen: Who? = none
+
+// The last thing that the chosen person said, if the clerk has only just left them.
+pub var reply: Text? = none
 
 task run_clock {
   run while @morning.is_clock_running()
@@ -18,4 +27,25 @@ task run_clock {
     is_eventful = @morning.square.record[known..].any(decision => decision.step is not none)
     await sleep(if is_eventful { eventful_minute } else { quiet_minute })
   }
+}
+
+pub fn skip_ahead() { @morning.pass_time() }
+
+// A conversation has to be finished first, since its turn is already spent.
+pub fn choose(who: Who?) {
+  if @morning.talking_to is not none or who == @chosen { return }
+  @chosen = who
+  @reply = none
+}
+
+pub fn approach(who: Who) {
+  choose(who)
+  @morning.approach(who)
+  @reply = none
+}
+
+pub fn take_leave(told: Fact?) {
+  who = @morning.talking_to else return
+  @morning.take_leave(told)
+  @reply = speech.reply(@morning.square.grounds_of(who), told, @morning.square.queue.has(who))
 }

@@ -54,7 +54,7 @@ pub fn Crowd.follow(edit self, morning: Morning, seconds: F64) {
   if morning.talking_to is some(who) {
     other = place_of(morning, who)
     @clerk.walk(
-      other + point(-36.0, if morning.square.queue.has(who) { 76.0 } else { 2.0 }),
+      other + point(-36.0, if morning.square.queue.has(who) { 118.0 } else { 2.0 }),
       other,
       seconds * 2.0,
     )

@@ -1,6 +1,7 @@
 // The whole picture of the square.
 import ../rules/cast { Who }
 import ../rules/morning { Morning }
+import ../words/roles { known_role }
 import ./crowd { Crowd, Walker }
 import ./figure { draw_figure }
 import ./looks
@@ -30,7 +31,7 @@ pub fn draw_scene(pen: Pen, morning: Morning, crowd: Crowd, seconds: F64) {
     placed(
       pen,
       walker.at + point(0.0, if is_lower { 35.0 } else { 14.0 }),
-      () => draw_name(pen, who.title, cream),
+      () => draw_name(pen, who.title, known_role(morning, who).color),
     )
   }
 

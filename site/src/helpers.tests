@@ -1,0 +1,43 @@
+// Steps that the page tests share.
+import test_tabs { BrowserTab, css, open_tab, wait }
+
+// Every frame paints the whole square, so the tests ask for few of them.
+pub fn open_page(address: Str = "/") -> BrowserTab {
+  tab = open_tab(address)
+  tab.set_frame_rate(4)
+  tab
+}
+
+// Opens the page, and skips to the moment when the clerk comes out.
+pub fn step_outside(address: Str = "/") -> BrowserTab {
+  tab = open_page(address: address)
+  tab.click("Skip ahead")
+  tab
+}
+
+pub fn name_button(name: Str) -> Text { css(".roster button", text: name) }
+
+pub fn approach(tab: BrowserTab, name: Str) {
+  tab.click(name_button(name))
+  tab.click(css("#card button.primary"))
+}
+
+pub fn talk(tab: BrowserTab, name: Str, words: Str = "Good morning, then.") {
+  approach(tab, name)
+  tab.click("“{words}”")
+  tab.click("Skip ahead")
+}
+
+pub fn queue(tab: BrowserTab) -> List<Text> { tab.texts(css("#queue li")) }
+
+// The time, the turns left, how many want their money, and how many the till can pay.
+pub fn tally(tab: BrowserTab) -> List<Text> { tab.texts(css(".tally dd")) }
+
+// Clicks a point of the square, which is drawn 1000 units wide.
+pub fn click_square(tab: BrowserTab, x: F64, y: F64) {
+  wait(6s)
+  scale = tab.bounding_box(css("#square")).width / 1000.0
+  tab.point_at(css("#square"), x * scale, y * scale)
+  tab.pointer_down()
+  tab.pointer_up()
+}
