@@ -6,6 +6,7 @@ import ./helpers {
 with test_tabs
 
 const bus = "It's only a queue for the bus."
+const bowls = "The suitcase held the manager's bowls."
 
 test "the queue forms by itself, and then the clock waits for the clerk" {
   tab = open_page()
@@ -62,4 +63,45 @@ test "a conversation can't be walked out of, or begun while the clock runs" {
   expect tab.is_disabled("Have a word") and tab.count(css("blockquote")) == 0
   wait(2s)
   expect tab.is_enabled("Have a word") and tally(tab)[..2] == ["11.40", "4"]
+}
+
+test "the announcement takes a turn, is made once, and moves only the trusting" {
+  tab = step_outside()
+  tab.click("Announce that the bank is sound")
+  wait(6s)
+
+  // Mr Crumb doubts a little more, but the aunt is still enough for him.
+  expect tab.texts(css(".news"))
+    == ["Canon Plum, Miss Lark, Colonel Brace and Old Tom left the queue."]
+  expect tally(tab) == ["11.40", "4", "5", "3"]
+  expect tab.is_disabled("Announce that the bank is sound")
+}
+
+test "waiting spends a turn, and changes nobody's mind" {
+  tab = step_outside()
+  tab.click("Wait 5 minutes")
+  wait(2s)
+  expect tally(tab) == ["11.40", "4", "9", "3"] and tab.is_visible("Nobody has moved.")
+  tab.click("Wait until noon")
+  wait(4s)
+  expect tally(tab) == ["Noon", "0", "9", "3"]
+}
+
+test "the notebook lists what has been learned, and a fact told to the wrong person spreads" {
+  tab = step_outside()
+  talk(tab, "Alfie")
+  talk(tab, "Mr Lomax")
+  tab.click("Put the card away")
+  expect tab.texts(css("#facts li")) == [bowls, bus]
+  talk(tab, "Mrs Tubb", words: bowls)
+  expect tab.texts(css(".for li")) == ["Told of the suitcase +1", "Posy queuing +1"]
+}
+
+test "a hint is free, and lasts for one turn" {
+  tab = step_outside()
+  tab.click("Ask the head cashier for a hint")
+  expect tab.has_text(css(".counsel"), "Ask Miss Wren what it's for.") and tally(tab)[1] == "5"
+  talk(tab, "Miss Wren")
+  tab.click("Ask the head cashier for a hint")
+  expect tab.has_text(css(".counsel"), "People look up to Aunt Maud.")
 }

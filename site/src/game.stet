@@ -49,3 +49,12 @@ pub fn take_leave(told: Fact?) {
   @morning.take_leave(told)
   @reply = speech.reply(@morning.square.grounds_of(who), told, @morning.square.queue.has(who))
 }
+
+pub fn announce() {
+  @morning.announce()
+  choose(none)
+}
+
+pub fn wait() { @morning.wait() }
+
+pub fn wait_until_noon() { @morning.wait_until_noon() }

@@ -1,20 +1,93 @@
 // The panel beside the square, where the clerk decides what to do.
+import icons { Icon }
 import ../game
+import ../rules/advice { advice_for }
+import ../rules/morning { minutes_a_turn }
+import ../words/guidance { advice_line, news }
+import ../words/speech { fact_line }
 import ./card { Card }
 
 pub view Desk() {
-  <aside class="desk" aria-label="Your notebook">
-    if game.chosen is some(who) { <Card who={who}/> } else { <Briefing/> }
+  <aside id="desk" class="desk" aria-label="Your notebook" tabindex="-1">
+    if game.chosen is some(who) {
+      <Card who={who}/>
+    } else if game.morning.deeds.is_empty() {
+      <Briefing/>
+    } else {
+      <Findings/>
+    }
+    <p class="news" role="status">
+      if game.morning.talking_to is none { {news(game.morning)} }
+    </p>
     if game.morning.is_clock_running() {
-      <button class="ghost" on.click={game.skip_ahead()}>"Skip ahead"</button>
+      <footer><button on.click={game.skip_ahead()}>"Skip ahead"</button></footer>
+    } else if game.morning.is_clerk_free() {
+      <footer>
+        <Counsel key={game.morning.turns_left()}/>
+        <OtherDeeds/>
+      </footer>
     }
   </aside>
 }
 
 view Briefing() {
-  <section class="briefing">
+  live till = game.morning.till
+
+  <section class="notes">
     <h2>"The bus is late"</h2>
     <p>"Its stop is outside the savings bank, and people are drawing conclusions."</p>
-    <p>"Pick someone in the square, and have a word."</p>
+    <p>
+      "You are the junior clerk. The doors open at noon, and the till can pay "
+      <b>{@till.with_noun("depositor", "depositors")}</b>
+      ". Any more than that, and it really is a run."
+    </p>
+    <p>
+      "You have time for " <b>"{game.morning.turns} conversations"</b>
+      ". Find out who knows something, and who is only copying."
+    </p>
+    <p class="prompt">
+      if game.morning.is_clock_running() {
+        "Watch from the steps. Who looks at whom before they join?"
+      } else {
+        "Pick anyone in the square to have a word."
+      }
+    </p>
   </section>
+}
+
+view Findings() {
+  live facts = game.morning.facts()
+
+  <section class="notes">
+    <h2>"What you can tell people"</h2>
+    if @facts.is_empty() {
+      <p>"Nothing yet. Somebody in this square must know something."</p>
+    } else {
+      <ul id="facts">
+        for i, fact in @facts key i { <li>{fact_line(fact)}</li> }
+      </ul>
+    }
+  </section>
+}
+
+// The head cashier's advice costs nothing, but it has to be asked for.
+view Counsel() {
+  var is_asked = false
+  live advice = advice_for(game.morning)
+
+  if @is_asked {
+    <p class="counsel"><b>"The head cashier whispers: "</b>{advice_line(@advice)}</p>
+  } else {
+    <button class="link" on.click={@is_asked = true}>"Ask the head cashier for a hint"</button>
+  }
+}
+
+view OtherDeeds() {
+  <button disabled={game.morning.has_announced()} on.click={game.announce()}>
+    <Icon name={icons.megaphone}/>"Announce that the bank is sound"
+  </button>
+  <div class="waits">
+    <button on.click={game.wait()}>"Wait {minutes_a_turn} minutes"</button>
+    <button on.click={game.wait_until_noon()}>"Wait until noon"</button>
+  </div>
 }

@@ -1,0 +1,40 @@
+// What the clerk is told between turns.
+import ../rules/advice { Advice }
+import ../rules/cast { Who }
+import ../rules/grounds { Step }
+import ../rules/morning { Morning }
+import ../rules/record { Decision }
+import ./phrases { names }
+
+pub fn advice_line(advice: Advice) -> Text {
+  match advice {
+    :ask_the_front(who) => "Somebody started this queue. Ask {who.title} what it's for."
+    :sound_out(who) if who.respect > 1 =>
+      "People look up to {who.title}. Move the one, and you may move a dozen."
+    :sound_out(who) =>
+      "Nobody joins because of the people behind them. Try {who.title}, near the front."
+    :trace(who, follower) => "{follower.title} is watching {who.title}. Go upstream."
+    :mention_bus_to(who) => "{who.title} is wavering. A word about the bus would do it."
+    :follow_lead(who) => "You were told to ask {who.title}. So ask."
+    :explain_to(who) => "You know what {who.title} really saw. Go and explain."
+    :wait => "I can think of nothing more. Stand still, and look solvent."
+  }
+}
+
+// What has happened to the queue since the clerk's last turn began.
+pub fn news(morning: Morning) -> Text {
+  if morning.deeds.is_empty() { return "" }
+  since = morning.start_of_turn(morning.deeds.size - 1)
+  recent = morning.square.record.filter(decision => decision.minute >= since)
+  (left, joined) = (movers(recent, :left), movers(recent, :joined))
+
+  var sentences = List<Text>()
+  if not left.is_empty() { sentences.push("{names(left)} left the queue.") }
+  if not joined.is_empty() { sentences.push("{names(joined)} joined the queue.") }
+  if sentences.is_empty() and not morning.is_clock_running() { return "Nobody has moved." }
+  sentences.join(" ")
+}
+
+fn movers(decisions: [Decision], step: Step) -> List<Who> {
+  Set.of(decisions.filter(decision => decision.step == step).map(decision => decision.who())).keys()
+}
