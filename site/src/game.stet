@@ -6,7 +6,7 @@ import ./rules/morning { Morning }
 import ./words/speech
 
 // A minute in which someone joins or leaves lasts long enough to watch.
-const eventful_minute = 850ms
+const eventful_minute = 1s
 const quiet_minute = 130ms
 
 pub var morning = Morning(setup_for(1))

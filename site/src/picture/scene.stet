@@ -1,56 +1,93 @@
-// The whole picture of the square.
+// The whole picture of the square, and the little that it has to remember between frames.
 import ../rules/cast { Who }
 import ../rules/morning { Morning }
+import ../rules/notebook { note_on }
 import ../words/roles { known_role }
 import ./crowd { Crowd, Walker }
 import ./figure { draw_figure }
-import ./looks
+import ./glances { Glances, draw_field_of_view }
+import ./looks { Look, look_of }
 import ./market { Prop, draw_cobbles, draw_pigeons, draw_prop }
-import ./pen { Pen, box, cream, lettering, placed, width_of }
+import ./pen { Pen, box, cream, gold, lettering, oval, placed, shape, width_of }
 import ./point { point }
 import ./street { draw_street }
 
 type Thing = prop(Prop) | person(Who) | clerk
 
-pub fn draw_scene(pen: Pen, morning: Morning, crowd: Crowd, seconds: F64) {
-  draw_street(pen, F64(morning.square.minute), seconds)
+pub type Scene {
+  pub readonly crowd: Crowd,
+  glances: Glances = Glances(),
+  seconds: F64 = 0.0,
+  clock_minute: F64 = 0.0,
+}
+
+pub fn Scene.new(morning: Morning) -> Scene { Scene { crowd: Crowd(morning) } }
+
+pub fn Scene.follow(edit self, morning: Morning, seconds: F64) {
+  @seconds += seconds
+  @clock_minute += (F64(morning.square.minute) - @clock_minute) * min(seconds * 8.0, 1.0)
+  @crowd.follow(morning, seconds)
+  @glances.follow(morning.square, seconds)
+}
+
+pub fn Scene.draw(self, pen: Pen, morning: Morning, chosen: Who?, hovered: Who?) {
+  draw_street(pen, @clock_minute, @seconds)
   draw_cobbles(pen)
-  draw_pigeons(pen, seconds)
-  for (_, thing) in from_back_to_front(crowd) {
+  draw_pigeons(pen, @seconds)
+  if hovered is some(who) { @draw_spotlight(pen, who, cream) }
+  if chosen is some(who) { @draw_spotlight(pen, who, gold) }
+  @draw_from_back_to_front(pen, morning)
+  @draw_names(pen, morning)
+  @glances.draw(pen, @crowd)
+
+  who = hovered else chosen else return
+  if note_on(morning, who) is some(note) { draw_field_of_view(pen, @crowd, note) }
+  if chosen is some(pointed_at) { @draw_pointer(pen, pointed_at) }
+}
+
+fn Scene.draw_from_back_to_front(self, pen: Pen, morning: Morning) {
+  var things = Prop.all.map(prop => (prop.y, Thing.prop(prop)))
+  for who, walker in @crowd.walkers { things.push((walker.at.y, :person(who))) }
+  things.push((@crowd.clerk.at.y, :clerk))
+  for (_, thing) in things.sorted_by(((y, _)) => y) {
     match thing {
-      :prop(prop) => draw_prop(pen, prop, seconds)
+      :prop(prop) => draw_prop(pen, prop, @seconds)
       :person(who) =>
-        draw_walker(pen, crowd.walkers[who], looks.look_of(who), morning.square.queue.has(who))
-      :clerk => draw_walker(pen, crowd.clerk, looks.clerk, false)
+        draw_walker(pen, @crowd.walkers[who], look_of(who), morning.square.queue.has(who))
+      :clerk => draw_walker(pen, @crowd.clerk, looks.clerk, false)
     }
   }
+}
 
-  for who, walker in crowd.walkers {
+fn draw_walker(pen: Pen, walker: Walker, look: Look, is_worried: Bool) {
+  placed(pen, walker.at, () => draw_figure(pen, look, walker.pose(is_worried)))
+}
+
+fn Scene.draw_names(self, pen: Pen, morning: Morning) {
+  for who, walker in @crowd.walkers {
     // Names in the queue take turns on two lines, since they're wider than their owners.
-    is_lower = morning.square.queue.people.find(who) is some(place) and place % 2 == 1
-    placed(
-      pen,
-      walker.at + point(0.0, if is_lower { 35.0 } else { 14.0 }),
-      () => draw_name(pen, who.title, known_role(morning, who).color),
-    )
+    is_lower = morning.square.queue.people.find(who) is some(place)
+      and place % 2 == 1
+      and not walker.is_walking
+    below = walker.at + point(0.0, if is_lower { 36.0 } else { 15.0 })
+    placed(pen, below, () => draw_name(pen, who.title, known_role(morning, who).color))
   }
 
-  placed(pen, crowd.clerk.at + point(0.0, 14.0), () => draw_name(pen, "You", cream))
-}
-
-fn from_back_to_front(crowd: Crowd) -> List<(F64, Thing)> {
-  var things = Prop.all.map(prop => (prop.y, Thing.prop(prop)))
-  for who, walker in crowd.walkers { things.push((walker.at.y, :person(who))) }
-  things.push((crowd.clerk.at.y, :clerk))
-  things.sorted_by(((y, _)) => y)
-}
-
-fn draw_walker(pen: Pen, walker: Walker, look: looks.Look, is_worried: Bool) {
-  placed(pen, walker.at, () => draw_figure(pen, look, walker.pose(is_worried)))
+  placed(pen, @crowd.clerk.at + point(0.0, 15.0), () => draw_name(pen, "You", "white"))
 }
 
 fn draw_name(pen: Pen, name: Str, color: Str) {
   across = width_of(pen, name, 12.5) + 10.0
   box(pen, -across / 2.0, -9.0, across, 18.0, color, edge: 0.8, corner: 4.0)
   lettering(pen, name, 0.0, 0.5, 12.5)
+}
+
+fn Scene.draw_spotlight(self, pen: Pen, who: Who, color: Str) {
+  feet = @crowd.walkers[who].at
+  oval(pen, feet.x, feet.y - 1.0, 27.0, 9.0, color)
+}
+
+fn Scene.draw_pointer(self, pen: Pen, who: Who) {
+  above = @crowd.walkers[who].at + point(0.0, -92.0 + (@seconds * 4.0).sin() * 2.5)
+  placed(pen, above, () => shape(pen, "M0 0 l-9 -14 h18 Z", gold))
 }

@@ -1,30 +1,29 @@
 // The canvas that shows the square.
 import browser
 import ../game
-import ../picture/crowd { Crowd }
 import ../picture/pen { fitted_pen }
 import ../picture/point { point }
-import ../picture/scene { draw_scene }
+import ../picture/scene { Scene }
 import ../picture/street
 import ../rules/cast { Who }
 
 pub view Stage() {
-  var crowd = Crowd(game.morning)
+  var scene = Scene(game.morning)
   var hovered: Who? = none
 
   fn animate(canvas: HTMLCanvasElement) {
     var last_frame = await Window.next_frame()
     loop {
       now = await Window.next_frame()
-      @crowd.follow(game.morning, (now - last_frame) / 1000.0)
+      @scene.follow(game.morning, (now - last_frame) / 1000.0)
       last_frame = now
       pen = fitted_pen(canvas, street.width, street.height) else return
-      draw_scene(pen, game.morning, @crowd, now / 1000.0)
+      @scene.draw(pen, game.morning, game.chosen, @hovered)
     }
   }
 
   fn person_under(event: PointerEvent) -> Who? {
-    @crowd.person_near(point(event.x, event.y) * (street.width / event.width))
+    @scene.crowd.person_near(point(event.x, event.y) * (street.width / event.width))
   }
 
   <canvas
@@ -33,7 +32,7 @@ pub view Stage() {
     aria-label="The square, with {game.morning.square.queue.people.size} in the queue outside the bank"
     class.is-over-someone={@hovered is not none}
     on.mount={await animate(element)}
-    on.pointermove={@hovered = person_under(event)}
+    on.pointermove={if not event.touch { @hovered = person_under(event) }}
     on.pointerleave={@hovered = none}
     on.click={game.choose(person_under(event))}
   ></canvas>
