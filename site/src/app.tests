@@ -105,3 +105,20 @@ test "a hint is free, and lasts for one turn" {
   tab.click("Ask the head cashier for a hint")
   expect tab.has_text(css(".counsel"), "People look up to Aunt Maud.")
 }
+
+test "a double click spends no more than a single one" {
+  tab = open_page()
+  tab.double_click("Skip ahead")
+  expect tally(tab)[..2] == ["11.35", "5"]
+  talk(tab, "Alfie")
+  talk(tab, "Miss Wren")
+  talk(tab, "Posy")
+  tab.click(name_button("Aunt Maud"))
+  tab.double_click("Have a word")
+  expect tab.count(css(".replies button")) == 3
+  tab.double_click("“Good morning, then.”")
+  tab.click("Skip ahead")
+  tab.click(name_button("Posy"))
+  tab.double_click("Have another word")
+  expect tab.count(css(".replies button")) == 3 and tally(tab)[1] == "1"
+}

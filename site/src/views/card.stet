@@ -90,7 +90,9 @@ view Notes(note: Note, is_talking: Bool) {
 }
 
 view Replies(who: Who) {
-  fn say(told: Fact?) {
+  fn say(told: Fact?, event: PointerEvent) {
+    // These buttons appear under the pointer, so a double click on "Have a word" would press one.
+    if event.click_count > 1 { return }
     game.take_leave(told)
     Window.focus("card")
   }
@@ -98,8 +100,8 @@ view Replies(who: Who) {
   <div class="replies" role="group" aria-label="What you say">
     for i, fact in game.morning.facts() key i {
       if not game.morning.can_tell(who, fact) { continue }
-      <button on.click={say(fact)}>"“{fact_line(fact)}”"</button>
+      <button on.click={say(fact, event)}>"“{fact_line(fact)}”"</button>
     }
-    <button on.click={say(none)}>"“Good morning, then.”"</button>
+    <button on.click={say(none, event)}>"“Good morning, then.”"</button>
   </div>
 }

@@ -19,14 +19,7 @@ pub view Desk() {
     <p class="news" role="status">
       if game.morning.talking_to is none { {news(game.morning)} }
     </p>
-    if game.morning.is_clock_running() {
-      <footer><button on.click={game.skip_ahead()}>"Skip ahead"</button></footer>
-    } else if game.morning.is_clerk_free() {
-      <footer>
-        <Counsel key={game.morning.turns_left()}/>
-        <OtherDeeds/>
-      </footer>
-    }
+    if game.morning.talking_to is none { <Footer/> }
   </aside>
 }
 
@@ -82,12 +75,23 @@ view Counsel() {
   }
 }
 
-view OtherDeeds() {
-  <button disabled={game.morning.has_announced()} on.click={game.announce()}>
-    <Icon name={icons.megaphone}/>"Announce that the bank is sound"
-  </button>
-  <div class="waits">
-    <button on.click={game.wait()}>"Wait {minutes_a_turn} minutes"</button>
-    <button on.click={game.wait_until_noon()}>"Wait until noon"</button>
-  </div>
+// The buttons that spend a turn keep their places, so that a late click on Skip ahead can't land on
+// one of them.
+view Footer() {
+  live is_busy = not game.morning.is_clerk_free()
+
+  <footer>
+    if game.morning.is_clock_running() {
+      <button class="link" on.click={game.skip_ahead()}>"Skip ahead"</button>
+    } else {
+      <Counsel/>
+    }
+    <button disabled={@is_busy or game.morning.has_announced()} on.click={game.announce()}>
+      <Icon name={icons.megaphone}/>"Announce that the bank is sound"
+    </button>
+    <div class="waits">
+      <button disabled={@is_busy} on.click={game.wait()}>"Wait {minutes_a_turn} minutes"</button>
+      <button disabled={@is_busy} on.click={game.wait_until_noon()}>"Wait until noon"</button>
+    </div>
+  </footer>
 }
