@@ -5,6 +5,7 @@
 :root {
   --ink: #33261f;
   --cream: #fbf3de;
+  --newsprint: #f5eedb;
   --baize: #1f3d33;
   --gold: #e5b23c;
   --alarm: #a93224;
@@ -22,7 +23,7 @@ html, body { background: var(--baize); color: var(--ink); }
 h1, h2, h3, p, ul, ol, dl, dd, blockquote, figure { margin: 0; }
 [tabindex="-1"]:focus { outline: none; }
 
-.page { max-width: 1500px; margin: 0 auto; padding: 0 20px 20px; background: none; }
+.page { max-width: 1500px; margin: 0 auto; padding: 0 20px 20px; overflow: clip; background: none; }
 
 .masthead { display: flex; flex-wrap: wrap; align-items: center; gap: 6px 16px; padding: 10px 0; }
 .masthead h1 { color: var(--cream); font-size: 1.7rem; font-style: italic; letter-spacing: 0; }

@@ -1,4 +1,6 @@
+import ./game
 import ./views/desk { Desk }
+import ./views/paper { Paper }
 import ./views/roster { Roster }
 import ./views/stage { Stage }
 import ./views/tally { Tally }
@@ -6,11 +8,15 @@ import ./views/tally { Tally }
 view Page() {
   <div class="page light">
     <header class="masthead"><h1>"What Is Everyone Waiting For"</h1></header>
-    <main class="morning">
-      <div class="stage"><Stage/></div>
-      <Tally/>
-      <Desk/>
-      <Roster/>
-    </main>
+    if game.is_reading_paper {
+      <Paper/>
+    } else {
+      <main class="morning">
+        <div class="stage"><Stage/></div>
+        <Tally/>
+        <Desk/>
+        <Roster/>
+      </main>
+    }
   </div>
 }

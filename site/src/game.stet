@@ -17,6 +17,11 @@ pub var chosen: Who? = none
 // The last thing that the chosen person said, if the clerk has only just left them.
 pub var reply: Text? = none
 
+// The minute at which the clerk last spent a turn.
+pub var acted_at: Int? = none
+
+pub var is_reading_paper = false
+
 task run_clock {
   run while @morning.is_clock_running()
 
@@ -47,14 +52,27 @@ pub fn approach(who: Who) {
 pub fn take_leave(told: Fact?) {
   who = @morning.talking_to else return
   @morning.take_leave(told)
+  @acted_at = @morning.square.minute
   @reply = speech.reply(@morning.square.grounds_of(who), told, @morning.square.queue.has(who))
 }
 
 pub fn announce() {
   @morning.announce()
+  @acted_at = @morning.square.minute
   choose(none)
 }
 
-pub fn wait() { @morning.wait() }
+pub fn wait(is_until_noon: Bool) {
+  if is_until_noon { @morning.wait_until_noon() } else { @morning.wait() }
+  @acted_at = @morning.square.minute
+}
 
-pub fn wait_until_noon() { @morning.wait_until_noon() }
+pub fn read_paper() { @is_reading_paper = @morning.is_over() }
+
+pub fn start_again() {
+  @morning = Morning(setup_for(1))
+  @chosen = none
+  @reply = none
+  @acted_at = none
+  @is_reading_paper = false
+}

@@ -11,8 +11,8 @@ pub table Prop | x: F64 | y: F64 {
   fish_stall   | 84.0   | 500.0
   fountain     | 500.0  | 540.0
   flower_stall | 916.0  | 500.0
-  bollard      | 322.0  | 424.0
-  pillar_box   | 690.0  | 428.0
+  bollard      | 322.0  | 440.0
+  pillar_box   | 690.0  | 442.0
   bench        | 700.0  | 606.0
 }
 

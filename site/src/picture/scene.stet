@@ -3,6 +3,7 @@ import ../rules/cast { Who }
 import ../rules/morning { Morning }
 import ../rules/notebook { note_on }
 import ../words/roles { known_role }
+import ./bus { boards_at, draw_arrival }
 import ./crowd { Crowd, Walker }
 import ./figure { draw_figure }
 import ./glances { Glances, draw_field_of_view }
@@ -19,6 +20,7 @@ pub type Scene {
   glances: Glances = Glances(),
   seconds: F64 = 0.0,
   clock_minute: F64 = 0.0,
+  since_noon: F64 = 0.0,
 }
 
 pub fn Scene.new(morning: Morning) -> Scene { Scene { crowd: Crowd(morning) } }
@@ -26,6 +28,7 @@ pub fn Scene.new(morning: Morning) -> Scene { Scene { crowd: Crowd(morning) } }
 pub fn Scene.follow(edit self, morning: Morning, seconds: F64) {
   @seconds += seconds
   @clock_minute += (F64(morning.square.minute) - @clock_minute) * min(seconds * 8.0, 1.0)
+  if morning.is_over() { @since_noon += seconds }
   @crowd.follow(morning, seconds)
   @glances.follow(morning.square, seconds)
 }
@@ -34,11 +37,18 @@ pub fn Scene.draw(self, pen: Pen, morning: Morning, chosen: Who?, hovered: Who?)
   draw_street(pen, @clock_minute, @seconds)
   draw_cobbles(pen)
   draw_pigeons(pen, @seconds)
-  if hovered is some(who) { @draw_spotlight(pen, who, cream) }
-  if chosen is some(who) { @draw_spotlight(pen, who, gold) }
+  if not morning.is_over() {
+    if hovered is some(who) { @draw_spotlight(pen, who, cream) }
+    if chosen is some(who) { @draw_spotlight(pen, who, gold) }
+  }
+
   @draw_from_back_to_front(pen, morning)
   @draw_names(pen, morning)
   @glances.draw(pen, @crowd)
+  if morning.is_over() {
+    draw_arrival(pen, @since_noon)
+    return
+  }
 
   who = hovered else chosen else return
   if note_on(morning, who) is some(note) { draw_field_of_view(pen, @crowd, note) }
@@ -47,7 +57,10 @@ pub fn Scene.draw(self, pen: Pen, morning: Morning, chosen: Who?, hovered: Who?)
 
 fn Scene.draw_from_back_to_front(self, pen: Pen, morning: Morning) {
   var things = Prop.all.map(prop => (prop.y, Thing.prop(prop)))
-  for who, walker in @crowd.walkers { things.push((walker.at.y, :person(who))) }
+  for who, walker in @crowd.walkers {
+    if not @has_boarded(morning, who) { things.push((walker.at.y, :person(who))) }
+  }
+
   things.push((@crowd.clerk.at.y, :clerk))
   for (_, thing) in things.sorted_by(((y, _)) => y) {
     match thing {
@@ -59,12 +72,18 @@ fn Scene.draw_from_back_to_front(self, pen: Pen, morning: Morning) {
   }
 }
 
+fn Scene.has_boarded(self, morning: Morning, who: Who) -> Bool {
+  @since_noon >= boards_at and morning.scrap_of(who) == :ticket
+}
+
 fn draw_walker(pen: Pen, walker: Walker, look: Look, is_worried: Bool) {
   placed(pen, walker.at, () => draw_figure(pen, look, walker.pose(is_worried)))
 }
 
 fn Scene.draw_names(self, pen: Pen, morning: Morning) {
   for who, walker in @crowd.walkers {
+    if @has_boarded(morning, who) { continue }
+
     // Names in the queue take turns on two lines, since they're wider than their owners.
     is_lower = morning.square.queue.people.find(who) is some(place)
       and place % 2 == 1

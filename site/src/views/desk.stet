@@ -4,22 +4,26 @@ import ../game
 import ../rules/advice { advice_for }
 import ../rules/morning { minutes_a_turn }
 import ../words/guidance { advice_line, news }
+import ../words/report { verdict }
 import ../words/speech { fact_line }
 import ./card { Card }
 
 pub view Desk() {
   <aside id="desk" class="desk" aria-label="Your notebook" tabindex="-1">
+    if game.morning.is_over() { <Noon/> }
     if game.chosen is some(who) {
       <Card who={who}/>
     } else if game.morning.deeds.is_empty() {
       <Briefing/>
-    } else {
+    } else if not game.morning.is_over() {
       <Findings/>
     }
     <p class="news" role="status">
-      if game.morning.talking_to is none { {news(game.morning)} }
+      if game.acted_at is some(minute) and game.morning.talking_to is none {
+        {news(game.morning, minute)}
+      }
     </p>
-    if game.morning.talking_to is none { <Footer/> }
+    if game.morning.talking_to is none and not game.morning.is_over() { <Footer/> }
   </aside>
 }
 
@@ -45,6 +49,23 @@ view Briefing() {
         "Pick anyone in the square to have a word."
       }
     </p>
+  </section>
+}
+
+view Noon() {
+  <section class="notes">
+    <h2>"Noon, and here is the bus"</h2>
+    <p id="verdict">{verdict(game.morning)}</p>
+    <button
+      class="primary"
+      autofocus
+      on.click={
+        game.read_paper()
+        Window.focus("paper")
+      }
+    >
+      <Icon name={icons.newspaper}/>"Read the evening paper"
+    </button>
   </section>
 }
 
@@ -90,8 +111,12 @@ view Footer() {
       <Icon name={icons.megaphone}/>"Announce that the bank is sound"
     </button>
     <div class="waits">
-      <button disabled={@is_busy} on.click={game.wait()}>"Wait {minutes_a_turn} minutes"</button>
-      <button disabled={@is_busy} on.click={game.wait_until_noon()}>"Wait until noon"</button>
+      <button disabled={@is_busy} on.click={game.wait(is_until_noon: false)}>
+        "Wait {minutes_a_turn} minutes"
+      </button>
+      <button disabled={@is_busy} on.click={game.wait(is_until_noon: true)}>
+        "Wait until noon"
+      </button>
     </div>
   </footer>
 }

@@ -21,10 +21,8 @@ pub fn advice_line(advice: Advice) -> Text {
   }
 }
 
-// What has happened to the queue since the clerk's last turn began.
-pub fn news(morning: Morning) -> Text {
-  if morning.deeds.is_empty() { return "" }
-  since = morning.start_of_turn(morning.deeds.size - 1)
+// What has happened to the queue from the minute `since` onward.
+pub fn news(morning: Morning, since: Int) -> Text {
   recent = morning.square.record.filter(decision => decision.minute >= since)
   (left, joined) = (movers(recent, :left), movers(recent, :joined))
 

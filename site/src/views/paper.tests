@@ -1,0 +1,37 @@
+import test_tabs { BrowserTab, css }
+import ../helpers { step_outside, talk, tally }
+
+with test_tabs
+
+const bus = "It's only a queue for the bus."
+
+fn read_paper(tab: BrowserTab) {
+  tab.click("Wait until noon")
+  tab.click("Skip ahead")
+  tab.click("Read the evening paper")
+}
+
+test "a clerk who does nothing reads of a run, and can try again" {
+  tab = step_outside()
+  read_paper(tab)
+  expect tab.texts(css(".paper h2")) == ["Run on the Savings Bank"]
+  tab.click("Try this morning again")
+  expect tally(tab) == ["11.00", "5", "0", "3"] and tab.is_visible("The bus is late")
+}
+
+test "moving the aunt saves the bank" {
+  tab = step_outside()
+  talk(tab, "Miss Wren")
+  talk(tab, "Aunt Maud", words: bus)
+  read_paper(tab)
+  expect tab.texts(css(".paper h2")) == ["Savings Bank Stands Firm"]
+  expect tab.has_text(css(".story"), "the till paid Posy and Mrs Tubb.")
+}
+
+test "clearing up the rumour leaves nothing to report but the bus" {
+  tab = step_outside()
+  talk(tab, "Alfie")
+  talk(tab, "Posy", words: "The suitcase held the manager's bowls.")
+  read_paper(tab)
+  expect tab.texts(css(".paper h2")) == ["Bus Late"]
+}
