@@ -1,0 +1,60 @@
+import ../rules/advice { have_a_word }
+import ../rules/cast { Who }
+import ../rules/days { Day, setup_for }
+import ../rules/morning { Morning }
+
+fn played(day: Day, visits: [Who]) -> Square {
+  var morning = Morning(setup_for(day))
+  morning.pass_time()
+  for who in visits { have_a_word(edit morning, who) }
+  morning.square
+}
+
+fn names(square: Square, nodes: [Cause]) -> List<Str> {
+  nodes
+    .filter_map(node => if node is :move(move) { square.record[move].who().name } else { none })
+    .sorted()
+}
+
+test "every arrow runs rightward from its cause to its move, and through nobody else" (
+  day: Day,
+  visits: List<Who>,
+  step: Step,
+) {
+  chart = Chart(played(day, visits), step)
+  for arrow in chart.arrows {
+    route = arrow.route
+    expect route.first() == chart.nodes[arrow.influence.cause]
+    expect route.last() == chart.nodes[:move(arrow.influence.move)]
+    for i in 1..route.size {
+      expect route[i].x - route[i - 1].x >= narrowest_column - 0.01
+    }
+
+    for lane in route[1..route.size - 1] {
+      expect chart.nodes.all((_, at) => at.distance_to(lane) > node_radius + 10.0)
+    }
+  }
+}
+
+test "each move has one place, inside the picture and clear of the others" (
+  day: Day,
+  visits: List<Who>,
+  step: Step,
+) {
+  square = played(day, visits)
+  chart = Chart(square, step)
+  expect names(square, chart.nodes.keys()).size
+    == square.record.count(decision => decision.step == step)
+  for node, at in chart.nodes {
+    expect margin - 0.01 <= at.x <= chart.width - margin + 0.01
+    expect node_radius < at.y < chart.height - 60.0
+    expect chart.nodes.all((other, there) => other == node or there.distance_to(at) > 90.0)
+  }
+}
+
+test "a lineage goes back to the start, and leaves out the side branches" {
+  square = played(1, [])
+  lark = square.record.find_where(decision => decision.who() == :lark and decision.step == :joined)
+  lineage = Chart(square, :joined).lineage(lark else panic("Miss Lark joins on Monday"))
+  expect names(square, lineage.keys()) == ["lark", "maud", "plum", "posy", "wren"]
+}
