@@ -11,8 +11,6 @@
   --alarm: #a93224;
   --calm: #25614a;
   --rule: #d9c9a3;
-  --secondary: #fffdf6;
-  --accent: #f3e5bd;
   --radius: 6px;
   --font-sans: "Iowan Old Style", "Palatino Linotype", Georgia, "Liberation Serif", serif;
   --font-heading: var(--font-sans);
@@ -21,6 +19,7 @@
 
 html, body { background: var(--baize); color: var(--ink); }
 h1, h2, h3, p, ul, ol, dl, dd, blockquote, figure { margin: 0; }
+button:not(.primary, .plain, .link, .ghost, [role="tab"], :hover) { background-color: #fffdf6; }
 [tabindex="-1"]:focus { outline: none; }
 
 .page { max-width: 1500px; margin: 0 auto; padding: 0 20px 20px; overflow: clip; background: none; }
@@ -39,7 +38,7 @@ h1, h2, h3, p, ul, ol, dl, dd, blockquote, figure { margin: 0; }
 
 .stage { grid-area: stage; align-self: start; overflow: hidden; border: 3px solid var(--cream); border-radius: 8px; }
 #square { display: block; width: 100%; aspect-ratio: 1000 / 660; }
-#square.is-over-someone { cursor: pointer; }
+.is-over-someone { cursor: pointer; }
 
 @media (max-width: 860px) {
   .page { padding: 0 8px 16px; }

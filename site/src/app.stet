@@ -12,7 +12,7 @@ view Page() {
       <Paper/>
     } else {
       <main class="morning">
-        <div class="stage"><Stage/></div>
+        <Stage/>
         <Tally/>
         <Desk/>
         <Roster/>

@@ -28,6 +28,13 @@ pub fn talk(tab: BrowserTab, name: Str, words: Str = "Good morning, then.") {
   tab.click("Skip ahead")
 }
 
+pub fn read_paper(tab: BrowserTab) {
+  tab.click("Wait until noon")
+  tab.click("Skip ahead")
+  tab.click("Read the evening paper")
+  wait(1s)
+}
+
 pub fn queue(tab: BrowserTab) -> List<Text> { tab.texts(css("#queue li")) }
 
 // The time, the turns left, how many want their money, and how many the till can pay.

@@ -7,6 +7,9 @@ pub data Decision { minute: Int, grounds: Grounds, step: Step? }
 
 pub fn Decision.who(self) -> Who { @grounds.who }
 
+// What the clock showed once the decision had been made.
+pub fn Decision.seen_at(self) -> Int { @minute + 1 }
+
 // The place in the record of the last time that `who` joined or left.
 pub fn last_move(record: [Decision], who: Who) -> Int? {
   record.find_last_where(decision => decision.who() == who and decision.step is not none)

@@ -12,11 +12,7 @@ pub fn peak(square: Square) -> Peak {
     step = decision.step else continue
     if decision.grounds.scrap == :ticket { continue }
     depositors += if step == :joined { 1 } else { -1 }
-
-    // A minute's decisions show on the clock once it has passed.
-    if depositors > highest.depositors {
-      highest = Peak { depositors, minute: decision.minute + 1 }
-    }
+    if depositors > highest.depositors { highest = Peak { depositors, minute: decision.seen_at() } }
   }
 
   highest

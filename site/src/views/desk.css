@@ -9,4 +9,4 @@ footer { display: grid; gap: 6px; margin-top: auto; }
 footer button:not(.link) { border: 1px solid var(--rule); }
 .waits { display: grid; grid-template-columns: 1fr 1fr; gap: 6px; }
 .link { justify-self: center; font-size: 0.9rem; }
-.counsel { padding: 7px 10px; border-left: 4px solid var(--gold); background: var(--accent); font-size: 0.9rem; line-height: 1.3; }
+.counsel { padding: 7px 10px; border-left: 4px solid var(--gold); background: #f3e5bd; font-size: 0.9rem; line-height: 1.3; }

@@ -1,6 +1,7 @@
 // The evening paper.
 import ../game
 import ../words/report { headline, story, subhead }
+import ./inquiry { Inquiry }
 
 pub view Paper() {
   live outcome = game.morning.outcome()
@@ -17,6 +18,7 @@ pub view Paper() {
     <div class="story">
       for i, paragraph in story(game.morning) key i { <p>{paragraph}</p> }
     </div>
+    <Inquiry/>
     <footer>
       <button on.click={game.start_again()}>"Try this morning again"</button>
     </footer>

@@ -1,15 +1,9 @@
-import test_tabs { BrowserTab, css }
-import ../helpers { step_outside, talk, tally }
+import test_tabs { css }
+import ../helpers { read_paper, step_outside, talk, tally }
 
 with test_tabs
 
 const bus = "It's only a queue for the bus."
-
-fn read_paper(tab: BrowserTab) {
-  tab.click("Wait until noon")
-  tab.click("Skip ahead")
-  tab.click("Read the evening paper")
-}
 
 test "a clerk who does nothing reads of a run, and can try again" {
   tab = step_outside()

@@ -26,14 +26,21 @@ pub view Stage() {
     @scene.crowd.person_near(point(event.x, event.y) * (street.width / event.width))
   }
 
-  <canvas
-    id="square"
-    role="img"
-    aria-label="The square, with {game.morning.square.queue.people.size} in the queue outside the bank"
-    class.is-over-someone={@hovered is not none}
-    on.mount={await animate(element)}
-    on.pointermove={if not event.touch { @hovered = person_under(event) }}
-    on.pointerleave={@hovered = none}
-    on.click={game.choose(person_under(event))}
-  ></canvas>
+  // The roster does the same for a keyboard.
+  <div class="stage">
+    <div
+      role="presentation"
+      class.is-over-someone={@hovered is not none}
+      on.pointermove={if not event.touch { @hovered = person_under(event) }}
+      on.pointerleave={@hovered = none}
+      on.click={game.choose(person_under(event))}
+    >
+      <canvas
+        id="square"
+        role="img"
+        aria-label="The square, with {game.morning.square.queue.people.size} in the queue outside the bank"
+        on.mount={await animate(element)}
+      ></canvas>
+    </div>
+  </div>
 }

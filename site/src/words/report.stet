@@ -1,10 +1,12 @@
 // The evening paper's account of the morning.
 import ../rules/cast { Who }
 import ../rules/evidence { Rumour, Scrap }
+import ../rules/influence { Influence }
 import ../rules/morning { Morning, Outcome }
+import ../rules/record { Decision }
 import ../rules/summary { copiers, largest_following, peak }
 import ./lines { subject, truth }
-import ./phrases { clock_time, names }
+import ./phrases { clock_time, listed, names }
 
 pub table headline(outcome: Outcome) -> Str {
   :run  => "Run on the Savings Bank"
@@ -82,4 +84,21 @@ fn clerks_part(morning: Morning) -> Text {
   alarmed = hearers.count(who => morning.square.grounds_of(who).weight_of(:announcement) > 0)
   "The junior clerk {talks}. An announcement that the bank was sound made {alarmed} of its "
     + "{hearers.size} hearers wonder why it needed saying."
+}
+
+// The diagram's arrows into one move, in words.
+pub fn because(record: [Decision], links: [Influence], move: Int) -> Text {
+  causes = links.filter(link => link.move == move).map(link => match link.cause {
+    :move(seen) => "{record[seen].who().title}"
+    :word(:announcement) => "the announcement"
+    :word(:fact(:late_bus)) => "your word about the bus"
+    :word(:fact(:explanation(rumour))) => "your word about {subject(rumour)}"
+  })
+
+  if not causes.is_empty() { return "because of {listed(causes)}" }
+  match record[move].grounds.scrap {
+    :ticket => "for the bus"
+    :scare(rumour) => "because of {subject(rumour)}"
+    :hunch(_) | :explanation(_) => "for reasons of their own"
+  }
 }

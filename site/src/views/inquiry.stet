@@ -1,0 +1,110 @@
+// The paper's diagram, with the same arrows in words, and the scales behind any one decision.
+import browser
+import extra/zoomable { Zoomable }
+import widgets/tabs
+import ../game
+import ../picture/chart { Chart }
+import ../picture/diagram { draw_diagram }
+import ../picture/pen { fitted_pen }
+import ../picture/point { point }
+import ../rules/grounds { Step }
+import ../rules/record { Decision }
+import ../words/phrases { clock_time }
+import ../words/report { because }
+import ../words/speech { scrap_line }
+import ./scales { Scales }
+
+// The canvas has this many times the pixels that it needs, so that it stays sharp when zoomed.
+const sharpness = 2.0
+
+pub view Inquiry() {
+  var step = Step.joined
+
+  <section class="inquiry">
+    <tabs.Tabs
+      id="diagrams"
+      aria-label="Diagrams"
+      items={Step.all}
+      selected={@step}
+      on.select={@step = value}
+    >
+      view label(tab) { "Who {tab.name} because of whom" }
+    </tabs.Tabs>
+    <tabs.Panel id="diagrams"><Findings key={@step} step={@step}/></tabs.Panel>
+  </section>
+}
+
+view Findings(step: Step) {
+  var chosen: Int? = none
+  live record = game.morning.square.record
+  live chart = Chart(game.morning.square, step)
+  live links = @chart.arrows.map(arrow => arrow.influence)
+
+  if @chart.nodes.is_empty() {
+    <p class="aside">"Nobody {step.name} the queue."</p>
+    return
+  }
+
+  <Diagram chart={@chart} step={step} chosen={edit @chosen}/>
+  <div class="details">
+    <ol id="moves">
+      for move, decision in @record key move {
+        if decision.step != step { continue }
+        <li>
+          <button
+            class="plain"
+            aria-pressed={@chosen == move}
+            on.click={@chosen = if @chosen == move { none } else { move }}
+          >
+            "{clock_time(decision.seen_at())} " <b>{decision.who().title}</b>
+            " {because(@record, @links, move)}"
+          </button>
+        </li>
+      }
+    </ol>
+    if @chosen is some(move) {
+      <Mind decision={@record[move]}/>
+    } else {
+      <p class="aside">
+        "Each arrow is something that was on the scales when the decision was made. The thicker it is, the more it weighed. Pick anyone to see their scales."
+      </p>
+    }
+  </div>
+}
+
+view Diagram(chart: Chart, step: Step, edit chosen: Int?) {
+  task paint {
+    restart on @chosen
+
+    loop {
+      await next_draw()
+      canvas = document.element("canvas#diagram")
+      pen = fitted_pen(canvas, chart.width, chart.height, sharpness: sharpness) else return
+      draw_diagram(pen, chart, game.morning.square.record, step, @chosen)
+      await Window.wait_for(["resize"])
+    }
+  }
+
+  <Zoomable label="Diagram" most={4.0}>
+    // The list below does the same for a keyboard.
+    <div
+      role="presentation"
+      on.click={@chosen = chart.move_near(point(event.x, event.y) * (chart.width / event.width))}
+    >
+      <canvas
+        id="diagram"
+        role="img"
+        aria-label="Who {step.name} because of whom, as the list below also says"
+        style.aspect-ratio={chart.width / chart.height}
+      ></canvas>
+    </div>
+  </Zoomable>
+}
+
+view Mind(decision: Decision) {
+  <div class="mind">
+    <h3>"{decision.who().title}, at {clock_time(decision.seen_at())}"</h3>
+    <p><i>"“{scrap_line(decision.grounds.scrap)}”"</i></p>
+    <Scales grounds={decision.grounds}/>
+  </div>
+}

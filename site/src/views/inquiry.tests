@@ -1,0 +1,85 @@
+import test_tabs { BrowserTab, css }
+import ../helpers { read_paper, step_outside, talk }
+import ../picture/point { Point }
+import ../rules/cast { Who }
+import ../rules/monday
+import ../rules/morning { Morning }
+
+with test_tabs
+
+const canvas = "#diagram"
+
+// Where Monday's diagram puts someone, moved by `offset`, in pixels from the canvas's corner.
+fn spot(tab: BrowserTab, who: Who, offset: Point = Point {}) -> Point {
+  var morning = Morning(monday.setup())
+  morning.pass_time()
+  chart = Chart(morning.square, :joined)
+  move =
+    morning.square.record.find_where(decision => decision.who() == who and decision.step == :joined)
+  (chart.nodes[:move(move else panic("they join on Monday"))] + offset)
+    * (tab.bounding_box(css(canvas)).width / chart.width)
+}
+
+fn is_red(tab: BrowserTab, at: Point) -> Bool {
+  color = tab.color_at(css(canvas), at.x, at.y)
+  color.a > 200 and color.r > 150 and color.g < 90
+}
+
+fn has_arrow_into(tab: BrowserTab, who: Who) -> Bool {
+  is_red(tab, spot(tab, who, offset: point(-35.0, 0.0)))
+}
+
+// An arrow between neighbouring columns passes halfway between its ends.
+fn has_arrow(tab: BrowserTab, from: Who, to: Who) -> Bool {
+  is_red(tab, (spot(tab, from) + spot(tab, to)) * 0.5)
+}
+
+test "the paper lists who joined because of whom" {
+  tab = step_outside()
+  read_paper(tab)
+  expect tab.texts(css("#moves li")) == [
+    "11.01 Miss Wren for the bus",
+    "11.04 Mr Lomax for the bus",
+    "11.09 Posy because of the suitcase",
+    "11.10 Aunt Maud because of Miss Wren and Posy",
+    "11.11 Mr Crumb because of Aunt Maud",
+    "11.15 Mrs Tubb because of Posy",
+    "11.16 Mrs Haddock because of Mr Crumb and Mrs Tubb",
+    "11.18 Canon Plum because of Aunt Maud",
+    "11.19 Miss Lark because of Canon Plum",
+    "11.25 Colonel Brace because of Canon Plum and Mr Crumb",
+    "11.26 Old Tom because of Colonel Brace",
+  ]
+  tab.click("Who left because of whom")
+  expect tab.is_visible("Nobody left the queue.")
+}
+
+test "the diagram draws the real influences, and no others" {
+  tab = step_outside()
+  read_paper(tab)
+  expect [Who.maud, :tubb, :tom].all(who => has_arrow_into(tab, who))
+  expect not [Who.wren, :lomax, :posy].any(who => has_arrow_into(tab, who))
+  expect has_arrow(tab, :maud, :plum)
+    and has_arrow(tab, :plum, :lark)
+    and has_arrow(tab, :brace, :tom)
+  expect not has_arrow(tab, :lomax, :maud) and not has_arrow(tab, :lark, :tom)
+}
+
+test "picking someone in the diagram shows their scales as they were, and fades the rest" {
+  tab = step_outside()
+  talk(tab, "Miss Wren")
+  talk(tab, "Aunt Maud", words: "It's only a queue for the bus.")
+  read_paper(tab)
+  plum = spot(tab, :plum)
+  tab.point_at(css(canvas), plum.x, plum.y)
+  tab.pointer_down()
+  tab.pointer_up()
+  expect tab.texts(css(".mind h3:first-child"))[0] == "Canon Plum, at 11.18"
+  expect tab.texts(css(".mind li")) == ["Aunt Maud queuing +4", "Own hunch −3"]
+  expect has_arrow(tab, :maud, :plum) and not has_arrow(tab, :plum, :lark)
+
+  tab.click("Who left because of whom")
+  expect tab.count(css(".mind")) == 0
+  tab.click("11.41 Aunt Maud because of your word about the bus")
+  expect tab.texts(css(".mind .against li")) == ["Own hunch −1", "Told of the bus −2"]
+}
