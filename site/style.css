@@ -24,9 +24,6 @@ button:not(.primary, .plain, .link, .ghost, [role="tab"], :hover) { background-c
 
 .page { max-width: 1500px; margin: 0 auto; padding: 0 20px 20px; overflow: clip; background: none; }
 
-.masthead { display: flex; flex-wrap: wrap; align-items: center; gap: 6px 16px; padding: 10px 0; }
-.masthead h1 { color: var(--cream); font-size: 1.7rem; font-style: italic; letter-spacing: 0; }
-
 /* The square is as wide as it can be while it and the roster still fit the window's height. */
 .morning {
   display: grid;
@@ -42,6 +39,5 @@ button:not(.primary, .plain, .link, .ghost, [role="tab"], :hover) { background-c
 
 @media (max-width: 860px) {
   .page { padding: 0 8px 16px; }
-  .masthead h1 { font-size: 1.35rem; }
   .morning { grid-template: "tally" "stage" "desk" "roster" / minmax(0, 1fr); }
 }

@@ -1,5 +1,6 @@
 import ./game
 import ./views/desk { Desk }
+import ./views/masthead { Masthead }
 import ./views/paper { Paper }
 import ./views/roster { Roster }
 import ./views/stage { Stage }
@@ -7,11 +8,11 @@ import ./views/tally { Tally }
 
 view Page() {
   <div class="page light">
-    <header class="masthead"><h1>"What Is Everyone Waiting For"</h1></header>
+    <Masthead/>
     if game.is_reading_paper {
       <Paper/>
     } else {
-      <main class="morning">
+      <main class="morning" key={game.attempts}>
         <Stage/>
         <Tally/>
         <Desk/>

@@ -97,13 +97,20 @@ test "the notebook lists what has been learned, and a fact told to the wrong per
   expect tab.texts(css(".for li")) == ["Told of the suitcase +1", "Posy queuing +1"]
 }
 
-test "a hint is free, and lasts for one turn" {
+test "on Monday the head cashier's hints come unasked" {
   tab = step_outside()
-  tab.click("Ask the head cashier for a hint")
-  expect tab.has_text(css(".counsel"), "Ask Miss Wren what it's for.") and tally(tab)[1] == "5"
+  expect tab.has_text(css(".counsel"), "Ask Miss Wren what it's for.")
   talk(tab, "Miss Wren")
-  tab.click("Ask the head cashier for a hint")
   expect tab.has_text(css(".counsel"), "People look up to Aunt Maud.")
+}
+
+test "on other days a hint is free, and lasts for one turn" {
+  tab = step_outside(address: "/?day=2")
+  tab.click("Ask the head cashier for a hint")
+  expect tab.has_text(css(".counsel"), "Ask {queue(tab)[0]} what it's for.")
+    and tally(tab)[1] == "5"
+  talk(tab, queue(tab)[0])
+  expect tab.count(css(".counsel")) == 0 and tab.is_visible("Ask the head cashier for a hint")
 }
 
 test "a double click spends no more than a single one" {

@@ -1,6 +1,8 @@
 // The morning that's being played, and the clock that drives it.
+import router
+import ./progress
 import ./rules/cast { Who }
-import ./rules/days { setup_for }
+import ./rules/days { Day, last_day, last_weekday, setup_for }
 import ./rules/evidence { Fact }
 import ./rules/morning { Morning }
 import ./words/speech
@@ -9,7 +11,13 @@ import ./words/speech
 const eventful_minute = 1s
 const quiet_minute = 130ms
 
-pub var morning = Morning(setup_for(1))
+// The address says which day it is, so that a morning can be sent to a friend.
+pub live day: Day = day_in(router.query("day") else "") else 1
+
+pub var morning = Morning(setup_for(@day))
+
+// This counts up whenever a morning starts, so that the picture and the clock start with it.
+pub var attempts = 0
 
 // Whose card is showing. It's free to look at anyone's.
 pub var chosen: Who? = none
@@ -22,8 +30,23 @@ pub var acted_at: Int? = none
 
 pub var is_reading_paper = false
 
+fn day_in(query: Str) -> Day? { Day.of(try query.to_int()) }
+
+task follow_address {
+  restart on @day
+
+  start_again()
+}
+
+task keep_result {
+  run while @morning.is_over()
+
+  progress.record(@day, @morning.outcome())
+}
+
 task run_clock {
   run while @morning.is_clock_running()
+  restart on @attempts
 
   await sleep(500ms)
   loop {
@@ -70,9 +93,18 @@ pub fn wait(is_until_noon: Bool) {
 pub fn read_paper() { @is_reading_paper = @morning.is_over() }
 
 pub fn start_again() {
-  @morning = Morning(setup_for(1))
+  @morning = Morning(setup_for(@day))
+  @attempts += 1
   @chosen = none
   @reply = none
   @acted_at = none
   @is_reading_paper = false
+}
+
+pub fn go_to_any_morning() {
+  router.push("?day={last_weekday + 1 + Random.below(last_day - last_weekday)}")
+}
+
+pub fn go_to_next_morning() {
+  if @day < last_weekday { router.push("?day={@day + 1}") } else { go_to_any_morning() }
 }

@@ -5,9 +5,10 @@ import ./deal { Recipe, deal }
 import ./monday
 import ./morning { Morning, Outcome, Setup }
 
-pub type Day = Int where 1 <= it <= 9999
-
 pub const last_weekday = 5
+pub const last_day = 9999
+
+pub type Day = Int where 1 <= it <= last_day
 
 table recipe_for(day: Day) -> Recipe {
   2    => Recipe { people: 14, rumours: 1, turns: 5, till: 2 }

@@ -3,6 +3,7 @@ import icons { Icon }
 import ../game
 import ../rules/advice { advice_for }
 import ../rules/morning { minutes_a_turn }
+import ../words/calendar { day_heading }
 import ../words/guidance { advice_line, news }
 import ../words/report { verdict }
 import ../words/speech { fact_line }
@@ -31,8 +32,8 @@ view Briefing() {
   live till = game.morning.till
 
   <section class="notes">
-    <h2>"The bus is late"</h2>
-    <p>"Its stop is outside the savings bank, and people are drawing conclusions."</p>
+    <h2>{day_heading(game.day)}</h2>
+    <p>"The bus stop is outside the savings bank, and people are drawing conclusions."</p>
     <p>
       "You are the junior clerk. The doors open at noon, and the till can pay "
       <b>{@till.with_noun("depositor", "depositors")}</b>
@@ -84,9 +85,9 @@ view Findings() {
   </section>
 }
 
-// The head cashier's advice costs nothing, but it has to be asked for.
+// The head cashier's advice costs nothing, but after Monday it has to be asked for.
 view Counsel() {
-  var is_asked = false
+  var is_asked = game.day == 1
   live advice = advice_for(game.morning)
 
   if @is_asked {

@@ -10,6 +10,7 @@ hgroup p { color: inherit; font-size: 1.2rem; font-style: italic; }
 .story p:first-child::first-letter { float: left; padding-right: 4px; font-size: 2.7em; font-weight: bold; line-height: 0.95; }
 
 footer { display: flex; flex-wrap: wrap; justify-content: center; gap: 10px; }
+footer p { flex-basis: 100%; font-style: italic; text-align: center; }
 footer button:not(.primary) { border: 1px solid var(--ink); }
 
 @media (prefers-reduced-motion: no-preference) {

@@ -1,5 +1,7 @@
 // The evening paper.
 import ../game
+import ../rules/days { last_weekday }
+import ../words/calendar { day_name }
 import ../words/report { headline, story, subhead }
 import ./inquiry { Inquiry }
 
@@ -9,7 +11,9 @@ pub view Paper() {
   <main id="paper" class="paper" tabindex="-1">
     <header>
       <p class="title">"The Dithering Evening Echo"</p>
-      <p class="dateline"><span>"Late edition"</span><span>"One penny"</span></p>
+      <p class="dateline">
+        <span>{day_name(game.day)}</span><span>"Late edition"</span><span>"One penny"</span>
+      </p>
     </header>
     <hgroup>
       <h2>{headline(@outcome)}</h2>
@@ -20,7 +24,15 @@ pub view Paper() {
     </div>
     <Inquiry/>
     <footer>
-      <button on.click={game.start_again()}>"Try this morning again"</button>
+      if @outcome == :held {
+        <p>"This morning can end with nobody but the passengers in the queue."</p>
+      }
+      <button class.primary={@outcome == :run} on.click={game.start_again()}>
+        "Try this morning again"
+      </button>
+      <button class.primary={@outcome != :run} on.click={game.go_to_next_morning()}>
+        if game.day < last_weekday { "On to {day_name(game.day + 1)}" } else { "Another morning" }
+      </button>
     </footer>
   </main>
 }

@@ -1,0 +1,44 @@
+// The title, and the days of the week.
+import icons { Icon }
+import ../game
+import ../progress
+import ../rules/days { Day, last_weekday }
+import ../rules/morning { Outcome }
+import ../words/calendar { day_name }
+import ../words/report { headline }
+
+pub view Masthead() {
+  <header>
+    <h1>"What Is Everyone Waiting For"</h1>
+    <nav aria-label="Mornings">
+      for day in 1..=last_weekday { <Weekday day={day}/> }
+      <button
+        class="plain"
+        aria-current={if game.day > last_weekday { "page" }}
+        on.click={game.go_to_any_morning()}
+      >
+        <Icon name={icons.dices}/>
+        if game.day > last_weekday { "No. {game.day}" } else { "Any morning" }
+      </button>
+    </nav>
+  </header>
+}
+
+table stars(outcome: Outcome?) -> Str {
+  some(:calm) => "★★"
+  some(:held) => "★☆"
+  _           => "☆☆"
+}
+
+view Weekday(day: Day) {
+  live best = progress.best_on(day)
+
+  <a
+    href="?day={day}"
+    aria-label={day_name(day)}
+    aria-description={@best.map(outcome => "Best so far: {headline(outcome)}")}
+    aria-current={if game.day == day { "page" }}
+  >
+    "{day_name(day).first_bytes(3)} " <small>{stars(@best)}</small>
+  </a>
+}
