@@ -39,5 +39,13 @@ button:not(.primary, .plain, .link, .ghost, [role="tab"], :hover) { background-c
 
 @media (max-width: 860px) {
   .page { padding: 0 8px 16px; }
-  .morning { grid-template: "tally" "stage" "desk" "roster" / minmax(0, 1fr); }
+  .morning { display: flex; flex-direction: column; }
+  .tally { order: -1; }
+  .stage { align-self: stretch; }
+}
+
+/* On a phone the square stays in sight, so that a word and what it does can be seen together. */
+@media (max-width: 560px) and (min-height: 640px) {
+  .stage { position: sticky; top: 0; z-index: 1; }
+  html:has(.stage) { scroll-padding-top: 68vw; }
 }

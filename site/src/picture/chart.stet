@@ -11,7 +11,7 @@ pub const node_radius = 26.0
 const node_room = 92.0
 const lane_room = 14.0
 const margin = 70.0
-const least_width = 1000.0
+const least_width = 860.0
 const narrowest_column = 116.0
 const widest_column = 200.0
 

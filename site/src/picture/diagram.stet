@@ -69,7 +69,8 @@ fn draw_arrow(pen: Pen, arrow: Arrow, thickness: F64, color: Str) {
 fn draw_move(pen: Pen, decision: Decision) {
   (who, scrap) = (decision.who(), decision.grounds.scrap)
   draw_portrait(pen, look_of(who), role_for(scrap).color, is_worried: decision.step == Step.joined)
-  draw_caption(pen, who.title, motive(scrap) else clock_time(decision.seen_at()))
+  detail = if decision.step == Step.joined { motive(scrap) } else { none }
+  draw_caption(pen, who.title, detail else clock_time(decision.seen_at()))
 }
 
 fn motive(scrap: Scrap) -> Text? {

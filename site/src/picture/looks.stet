@@ -86,22 +86,22 @@ pub table look_of(who: Who) -> Look {
 pub table post_of(who: Who) -> Point {
   :haddock => point(176.0, 494.0)
   :dobbs   => point(272.0, 480.0)
-  :thrale  => point(386.0, 486.0)
+  :thrale  => point(410.0, 478.0)
   :lomax   => point(566.0, 470.0)
-  :mistry  => point(648.0, 490.0)
+  :mistry  => point(640.0, 484.0)
   :crumb   => point(740.0, 480.0)
   :posy    => point(826.0, 496.0)
   :tubb    => point(60.0, 600.0)
-  :grimes  => point(222.0, 572.0)
-  :maud    => point(330.0, 574.0)
-  :plum    => point(694.0, 566.0)
-  :okafor  => point(790.0, 578.0)
+  :grimes  => point(232.0, 586.0)
+  :maud    => point(342.0, 584.0)
+  :plum    => point(690.0, 580.0)
+  :okafor  => point(802.0, 582.0)
   :lark    => point(944.0, 604.0)
   :gudgeon => point(148.0, 630.0)
-  :figaro  => point(276.0, 634.0)
-  :quill   => point(408.0, 632.0)
+  :figaro  => point(286.0, 636.0)
+  :quill   => point(414.0, 632.0)
   :alfie   => point(506.0, 634.0)
   :brace   => point(616.0, 632.0)
-  :tom     => point(742.0, 636.0)
-  :wren    => point(860.0, 632.0)
+  :tom     => point(746.0, 636.0)
+  :wren    => point(866.0, 636.0)
 }

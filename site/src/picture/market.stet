@@ -13,7 +13,7 @@ pub table Prop | x: F64 | y: F64 {
   flower_stall | 916.0  | 500.0
   bollard      | 322.0  | 440.0
   pillar_box   | 690.0  | 442.0
-  bench        | 700.0  | 606.0
+  bench        | 880.0  | 562.0
 }
 
 pub fn draw_cobbles(pen: Pen) {
@@ -115,7 +115,7 @@ fn draw_bench(pen: Pen) {
 // The pigeons know nothing about the bank, and go on pecking.
 pub fn draw_pigeons(pen: Pen, seconds: F64) {
   for i, home in [
-    point(420.0, 566.0), point(566.0, 574.0), point(596.0, 560.0), point(150.0, 640.0),
+    point(420.0, 566.0), point(566.0, 574.0), point(596.0, 560.0), point(110.0, 550.0),
   ] {
     wander = seconds * 0.3 + F64(i) * 2.1
     peck = max((seconds * 5.0 + F64(i) * 1.7).sin() - 0.4, 0.0) * 9.0

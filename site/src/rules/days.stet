@@ -23,7 +23,7 @@ pub fn setup_for(day: Day) -> Setup {
   var rng = random.new(day)
   loop {
     setup = deal(recipe_for(day), edit rng)
-    if is_good_puzzle(setup) { return setup }
+    if is_good_puzzle(setup) and is_harder_than_monday(setup) { return setup }
   }
 }
 
@@ -36,6 +36,17 @@ fn is_good_puzzle(setup: Setup) -> Bool {
     and by_advice(opening) != :run
     and by_announcement(opening) == :run
     and by_doing_nothing(opening) == :run
+}
+
+// The queue mustn't be all there in the first few minutes, or all gone after one word to the aunt.
+fn is_harder_than_monday(setup: Setup) -> Bool {
+  var morning = Morning(setup)
+  for _ in 0..8 { morning.pass_minute() }
+  if morning.square.depositors().size > 4 { return false }
+
+  morning.pass_time()
+  for who in [morning.square.queue.people[0], :maud] { have_a_word(edit morning, who) }
+  by_doing_nothing(morning) == :run
 }
 
 fn by_doing_nothing(take morning: Morning) -> Outcome {

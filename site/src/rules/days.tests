@@ -46,3 +46,11 @@ test "a passenger is always at the front, and the witnesses never queue" (day: D
   expect scraps[0] == :ticket and scraps.count(scrap => scrap == :ticket) == 2
   expect not scraps.any(scrap => scrap is :explanation(_))
 }
+
+test "after Monday, the bus and the aunt aren't enough" (day: Day) {
+  var morning = Morning(setup_for(day))
+  morning.pass_time()
+  have_a_word(edit morning, morning.square.queue.people[0])
+  have_a_word(edit morning, :maud)
+  expect (by_doing_nothing(morning) == :run) == (day > 1)
+}

@@ -84,8 +84,8 @@ pub fn Square.has_news(self, who: Who) -> Bool {
   @is_present(who) and last_grounds(@record, who) != @grounds_of(who)
 }
 
-// Those who have news as the minute begins think again, one after another. What they do is news to
-// the others in the next minute, so a panic spreads in waves.
+// Those who have news as the minute begins think again, one after another. Anyone else whom that
+// stirs waits for the next minute, so a panic spreads in waves.
 pub fn Square.pass_minute(edit self) {
   claim keeps_order(old @queue.people, @queue.people)
   claim @minute == old @minute + 1

@@ -63,6 +63,7 @@ view Noon() {
       on.click={
         game.read_paper()
         Window.focus("paper")
+        Window.scroll("html", 0, 0)
       }
     >
       <Icon name={icons.newspaper}/>"Read the evening paper"

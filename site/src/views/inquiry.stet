@@ -45,8 +45,8 @@ view Findings(step: Step) {
     return
   }
 
-  <Diagram chart={@chart} step={step} chosen={edit @chosen}/>
-  <div class="details">
+  <div class="findings">
+    <Diagram chart={@chart} step={step} chosen={edit @chosen}/>
     <ol id="moves">
       for move, decision in @record key move {
         if decision.step != step { continue }
@@ -65,7 +65,7 @@ view Findings(step: Step) {
     if @chosen is some(move) {
       <Mind decision={@record[move]}/>
     } else {
-      <p class="aside">
+      <p class="aside mind-to-come">
         "Each arrow is something that was on the scales when the decision was made. The thicker it is, the more it weighed. Pick anyone to see their scales."
       </p>
     }

@@ -29,3 +29,15 @@ test "clearing up the rumour leaves nothing to report but the bus" {
   read_paper(tab)
   expect tab.texts(css(".paper h2")) == ["Bus Late"]
 }
+
+test "the paper opens at its headline, and a whole morning fits a phone" {
+  (width, height) = each((1280, 720), (360, 700))
+  tab = step_outside(address: "/?day=5")
+  tab.resize(width, height)
+  talk(tab, "Aunt Maud")
+  expect not tab.overflows_horizontally(css("html, .page, .desk"))
+  read_paper(tab)
+  expect 0.0 <= tab.bounding_box(css(".paper h2")).y < 400.0
+  expect tab.bounding_box(css("#diagram")).width == tab.bounding_box(css("#moves")).width
+  expect not tab.overflows_horizontally(css("html, .page, .paper"))
+}

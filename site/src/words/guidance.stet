@@ -10,7 +10,7 @@ pub fn advice_line(advice: Advice) -> Text {
   match advice {
     :ask_the_front(who) => "Somebody started this queue. Ask {who.title} what it's for."
     :sound_out(who) if who.respect > 1 =>
-      "People look up to {who.title}. Move the one, and you may move a dozen."
+      "People look up to {who.title}. Move the one, and others may follow."
     :sound_out(who) =>
       "Nobody joins because of the people behind them. Try {who.title}, near the front."
     :trace(who, follower) => "{follower.title} is watching {who.title}. Go upstream."
