@@ -13,6 +13,8 @@ import ./pen { Pen, box, cream, gold, lettering, oval, placed, shape, width_of }
 import ./point { point }
 import ./street { draw_street }
 
+const long_enough_to_cross = 10.0
+
 type Thing = prop(Prop) | person(Who) | clerk
 
 pub type Scene {
@@ -25,11 +27,15 @@ pub type Scene {
 
 pub fn Scene.new(morning: Morning) -> Scene { Scene { crowd: Crowd(morning) } }
 
-pub fn Scene.follow(edit self, morning: Morning, seconds: F64) {
-  @seconds += seconds
+// For someone who has asked for less motion, the scenery keeps still and people arrive at once.
+pub fn Scene.follow(edit self, morning: Morning, seconds: F64, is_still: Bool) {
+  if not is_still { @seconds += seconds }
   @clock_minute += (F64(morning.square.minute) - @clock_minute) * min(seconds * 8.0, 1.0)
-  if morning.is_over() { @since_noon += seconds }
-  @crowd.follow(morning, seconds)
+  if morning.is_over() {
+    @since_noon = if is_still { boards_at } else { @since_noon + seconds }
+  }
+
+  @crowd.follow(morning, if is_still { long_enough_to_cross } else { seconds })
   @glances.follow(morning.square, seconds)
 }
 

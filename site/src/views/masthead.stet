@@ -6,8 +6,11 @@ import ../rules/days { Day, last_weekday }
 import ../rules/morning { Outcome }
 import ../words/calendar { day_name }
 import ../words/report { headline }
+import ./handbook { Handbook }
 
 pub view Masthead() {
+  var is_handbook_open = false
+
   <header>
     <h1>"What Is Everyone Waiting For"</h1>
     <nav aria-label="Mornings">
@@ -20,8 +23,12 @@ pub view Masthead() {
         <Icon name={icons.dices}/>
         if game.day > last_weekday { "No. {game.day}" } else { "Any morning" }
       </button>
+      <button class="plain" on.click={@is_handbook_open = true}>
+        <Icon name={icons.book_open}/>"Rules"
+      </button>
     </nav>
   </header>
+  if @is_handbook_open { <Handbook on.close={@is_handbook_open = false}/> }
 }
 
 table stars(outcome: Outcome?) -> Str {

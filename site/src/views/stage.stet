@@ -15,7 +15,8 @@ pub view Stage() {
     var last_frame = await Window.next_frame()
     loop {
       now = await Window.next_frame()
-      @scene.follow(game.morning, (now - last_frame) / 1000.0)
+      is_still = Window.matches_media("(prefers-reduced-motion: reduce)")
+      @scene.follow(game.morning, (now - last_frame) / 1000.0, is_still)
       last_frame = now
       pen = fitted_pen(canvas, street.width, street.height) else return
       @scene.draw(pen, game.morning, game.chosen, @hovered)

@@ -1,0 +1,48 @@
+// The rules, as the player needs them.
+import widgets/dialog
+import ../rules/morning { minutes_a_turn }
+import ../words/roles { Role }
+
+table meaning(role: Role) -> Str {
+  :stranger   => "You'll have to ask."
+  :passenger  => "Stays whatever you say, costs the bank nothing, and can tell you about the bus."
+  :frightened => "Really saw something (+4), and can name someone who was there."
+  :witness    => "Knows what it really was (−6), and will tell you."
+  :copier     => "Has only a hunch (0 to −3), and goes by other people."
+}
+
+pub view Handbook(on.close) {
+  <dialog.Dialog class="light" aria-label="The clerk's handbook" on.close={on.close()}>
+    <h2 tabindex="-1" autofocus>"The clerk's handbook"</h2>
+    <h3>"How people decide"</h3>
+    <p>
+      "Everyone has one scrap of evidence, and can see a few other people. Someone they see in the "
+      "queue counts for 1 to 4, by how respected they are, and someone they've seen give up counts "
+      "1 against. They queue if it all adds up to more than nothing, and think again only when some "
+      "of it changes."
+    </p>
+    <dl>
+      for role in Role.all {
+        <dt style.background-color={role.color}>{role.label}</dt>
+        <dd>{meaning(role)}</dd>
+      }
+    </dl>
+    <h3>"What you can do"</h3>
+    <p>
+      "In each conversation of {minutes_a_turn} minutes you hear all that they know, and can pass on one thing."
+    </p>
+    <ul>
+      <li><b>"The bus"</b>" counts 2 against queuing."</li>
+      <li>
+        <b>"An explanation"</b>
+        " counts 7 against, with whoever had that fright. With anyone else it counts 1 for, since you've just spread the rumour."
+      </li>
+      <li>
+        <b>"The announcement"</b>
+        " takes a turn, and reaches the whole square. It counts 1 against with the trusting, and 1 for with the wary."
+      </li>
+    </ul>
+    <p>"You get one star if the till holds at noon, and two if nobody wants a penny."</p>
+    <footer><button class="primary" on.click={on.close()}>"Back to the square"</button></footer>
+  </dialog.Dialog>
+}

@@ -1,0 +1,36 @@
+import test_tabs { BrowserTab, css, wait }
+import ../helpers { step_outside, talk }
+
+with test_tabs
+
+const aunts_coat = "7b4a8c"
+const tubbs_coat = "8fa66b"
+
+// The color at a point of the square, which is drawn 1000 units wide.
+fn color_at(tab: BrowserTab, x: F64, y: F64) -> Text {
+  scale = tab.bounding_box(css("#square")).width / 1000.0
+  color = tab.color_at(css("#square"), x * scale, y * scale)
+  "{color.r.hex(2)}{color.g.hex(2)}{color.b.hex(2)}"
+}
+
+// The coat of whoever stands at a place in the queue, counting from zero.
+fn coat_at(tab: BrowserTab, place: Int) -> Text {
+  color_at(tab, 152.0 + 45.0 * F64(place) + 11.5, 286.0)
+}
+
+test "the picture shows the aunt leave her place, and Mrs Tubb close up into it" {
+  tab = step_outside()
+  wait(6s)
+  expect coat_at(tab, 3) == aunts_coat and coat_at(tab, 5) == tubbs_coat
+  talk(tab, "Miss Wren")
+  talk(tab, "Aunt Maud", words: "It's only a queue for the bus.")
+  wait(6s)
+  expect coat_at(tab, 3) == tubbs_coat and color_at(tab, 342.0, 560.0) == aunts_coat
+}
+
+test "with less motion, people are in their places at once" {
+  tab = step_outside()
+  tab.set_reduced_motion(true)
+  wait(500ms)
+  expect coat_at(tab, 3) == aunts_coat and coat_at(tab, 5) == tubbs_coat
+}
