@@ -5,6 +5,7 @@ import ./rules/cast { Who }
 import ./rules/days { Day, last_day, last_weekday, setup_for }
 import ./rules/evidence { Fact }
 import ./rules/morning { Morning }
+import ./sound
 import ./words/speech
 
 // A minute in which someone joins or leaves lasts long enough to watch.
@@ -38,9 +39,10 @@ task follow_address {
   start_again()
 }
 
-task keep_result {
+task strike_noon {
   run while @morning.is_over()
 
+  sound.chime_noon()
   progress.record(@day, @morning.outcome())
 }
 
@@ -50,11 +52,24 @@ task run_clock {
 
   await sleep(500ms)
   loop {
-    known = @morning.square.record.size
-    @morning.pass_minute()
-    is_eventful = @morning.square.record[known..].any(decision => decision.step is not none)
-    await sleep(if is_eventful { eventful_minute } else { quiet_minute })
+    lengths = pass_minute()
+    sound.play_queue(lengths)
+    await sleep(if lengths.is_empty() { quiet_minute } else { eventful_minute })
   }
+}
+
+// Returns how long the queue was after each move in that minute.
+fn pass_minute() -> List<Int> {
+  known = @morning.square.record.size
+  var length: Int = @morning.square.queue.people.size, lengths = List<Int>()
+  @morning.pass_minute()
+  for decision in @morning.square.record[known..] {
+    step = decision.step else continue
+    length += if step == :joined { 1 } else { -1 }
+    lengths.push(length)
+  }
+
+  lengths
 }
 
 pub fn skip_ahead() { @morning.pass_time() }

@@ -4,6 +4,7 @@ import ../game
 import ../progress
 import ../rules/days { Day, last_weekday }
 import ../rules/morning { Outcome }
+import ../sound
 import ../words/calendar { day_name }
 import ../words/report { headline }
 import ./handbook { Handbook }
@@ -25,6 +26,9 @@ pub view Masthead() {
       </button>
       <button class="plain" on.click={@is_handbook_open = true}>
         <Icon name={icons.book_open}/>"Rules"
+      </button>
+      <button class="plain" aria-label="Sound" aria-pressed={sound.is_on} on.click={sound.toggle()}>
+        <Icon name={if sound.is_on { icons.volume_2 } else { icons.volume_x }}/>
       </button>
     </nav>
   </header>

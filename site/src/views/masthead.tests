@@ -61,3 +61,13 @@ test "the handbook can be read in the middle of a conversation, which then goes 
   tab.click("“Good morning, then.”")
   expect tab.count(css("dialog")) == 0 and tally(tab)[1] == "4"
 }
+
+test "the sound starts off, and a morning plays through with it on" {
+  tab = open_page()
+  expect tab.attribute("Sound", "aria-pressed") == "false"
+  tab.click("Sound")
+  wait(20s)
+  read_paper(tab)
+  expect tab.attribute("Sound", "aria-pressed") == "true"
+    and tab.is_visible("Run on the Savings Bank")
+}
