@@ -30,6 +30,7 @@ button:not(.primary, .plain, .link, .ghost, [role="tab"], :hover) { background-c
   grid-template: "stage tally" auto "stage desk" auto "roster desk" 1fr
     / minmax(0, max(640px, (100dvh - 215px) * 1000 / 660)) 360px;
   justify-content: center;
+  min-height: min(100dvh - 72px, 900px);
   gap: 10px 14px;
 }
 

@@ -36,7 +36,7 @@ test "a conversation shows what weighs with someone" {
   expect tab.texts(css(".for li")) == ["Canon Plum queuing +3", "Mr Crumb queuing +1"]
   expect tab.texts(css(".against li")) == ["Own hunch −2"]
   expect tab.texts(css(".balance")) == ["On balance +2, enough to queue"]
-  expect tab.texts(css(".sight")) == ["Can see Canon Plum and Mr Crumb."]
+  expect tab.texts(css(".sight")) == ["Can see Canon Plum and Mr Crumb. Distrusts announcements."]
   expect tab.texts(css(".replies button")) == ["“Good morning, then.”"]
 }
 
@@ -128,4 +128,18 @@ test "a double click spends no more than a single one" {
   tab.click(name_button("Posy"))
   tab.double_click("Have another word")
   expect tab.count(css(".replies button")) == 3 and tally(tab)[1] == "1"
+}
+
+test "a morning can be played from the keyboard" {
+  tab = step_outside()
+  tab.press_in(name_button("Alfie"), "enter")
+  for key in ["tab", "tab", "enter", "tab", "enter"] { tab.press(key) }
+  expect tab.texts(css("blockquote")) == ["Good morning to you."] and tally(tab)[1] == "4"
+}
+
+test "clicking about at random breaks nothing" {
+  set_time_limit(120s)
+  tab = step_outside(address: "/?day={each(1, 5)}")
+  tab.run_random_steps(60)
+  expect tab.is_visible("What Is Everyone Waiting For")
 }

@@ -1,4 +1,4 @@
-import test_tabs { BrowserTab, css }
+import test_tabs { BrowserTab, css, wait }
 import ../helpers { read_paper, step_outside, talk }
 import ../picture/point { Point }
 import ../rules/cast { Who }
@@ -82,4 +82,13 @@ test "picking someone in the diagram shows their scales as they were, and fades 
   expect tab.count(css(".mind")) == 0
   tab.click("11.41 Aunt Maud because of your word about the bus")
   expect tab.texts(css(".mind .against li")) == ["Own hunch −1", "Told of the bus −2"]
+}
+
+test "leaving the paper with someone picked starts the next morning cleanly" {
+  tab = step_outside()
+  read_paper(tab)
+  tab.click("11.26 Old Tom because of Colonel Brace")
+  tab.click(each("Try this morning again", "On to Tuesday"))
+  wait(1s)
+  expect tab.count(css(".paper")) == 0 and tab.texts(css("#turns")) == ["5"]
 }
