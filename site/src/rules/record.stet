@@ -12,6 +12,11 @@ pub fn Decision.seen_at(self) -> Int { @minute + 1 }
 
 // The place in the record of the last time that `who` joined or left.
 pub fn last_move(record: [Decision], who: Who) -> Int? {
+  claim if result is some(move) { record[move].who() == who and record[move].step is not none }
+  claim every later in (result else -1) + 1..record.size {
+    record[later].who() != who or record[later].step is none
+  }
+
   record.find_last_where(decision => decision.who() == who and decision.step is not none)
 }
 

@@ -1,7 +1,7 @@
 // The town square, where people arrive, look at each other and make up their minds.
 import ./cast { Who }
 import ./evidence { Scrap, Word }
-import ./grounds { Grounds, Step }
+import ./grounds { Grounds, Sighting, Step }
 import ./queue { Queue, keeps_order }
 import ./record { Decision, last_grounds, last_step, sightings }
 
@@ -20,6 +20,12 @@ pub type Square {
 }
   // Every decision that has ever been made here kept the rules.
   claim every at in 0..@record.size { is_sound(@record[at], @record[..at], @parts) }
+  // Nobody has weighed a word that was said to someone else.
+  claim every decision in @record {
+    every word in decision.grounds.heard {
+      @heard.get(decision.who()) is some(words) and words.has(word)
+    }
+  }
   // The queue holds just those whose last step was to join it.
   claim every who: Who { @queue.has(who) == (last_step(@record, who) == Step.joined) }
 
@@ -29,6 +35,7 @@ pub spec fn is_sound(decision: Decision, earlier: [Decision], parts: Parts) -> B
   part = parts.get(grounds.who) else return false
   was_queuing = last_step(earlier, grounds.who) == Step.joined
 
+  is_here = part.arrives_at <= decision.minute
   is_own_evidence = grounds.scrap == part.scrap
   is_what_they_saw = grounds.sightings == sightings(earlier, part.can_see)
   has_changed = last_grounds(earlier, grounds.who) != grounds
@@ -38,7 +45,7 @@ pub spec fn is_sound(decision: Decision, earlier: [Decision], parts: Parts) -> B
     none => grounds.favour_queuing() == was_queuing
   }
 
-  is_own_evidence and is_what_they_saw and has_changed and follows
+  is_here and is_own_evidence and is_what_they_saw and has_changed and follows
 }
 
 pub fn Square.new(take parts: Parts) -> Square { Square { parts } }
@@ -56,6 +63,15 @@ pub fn Square.depositors(self) -> List<Who> {
 
 // All that `who` has to go on at this moment.
 pub fn Square.grounds_of(self, who: Who) -> Grounds {
+  // Nobody is swayed by someone out of sight, or is wrong about who is in the queue.
+  claim every seen in result.sightings {
+    @parts[who].can_see.has(seen.who) and (seen.step == :joined) == @queue.has(seen.who)
+  }
+
+  claim every other in @parts[who].can_see {
+    if @queue.has(other) { result.sightings.has(Sighting { who: other, step: :joined }) }
+  }
+
   part = @parts[who]
   heard = @heard.get(who) else []
   Grounds { who, scrap: part.scrap, heard, sightings: sightings(@record, part.can_see) }

@@ -1,5 +1,4 @@
 import ./evidence { Hunch }
-import ./grounds { Sighting }
 
 // Posy has had a fright. The aunt can see her, the baker can see the aunt, and Tom can see nobody.
 fn small_square() -> Square {
