@@ -143,3 +143,11 @@ test "clicking about at random breaks nothing" {
   tab.run_random_steps(60)
   expect tab.is_visible("What Is Everyone Waiting For")
 }
+
+test "a passenger points out the other passenger, and someone who had a fright names the witness" {
+  tab = step_outside()
+  talk(tab, "Miss Wren")
+  expect tab.texts(css(".sight")) == ["Is watching nobody. Is travelling with Mr Lomax."]
+  talk(tab, "Posy")
+  expect tab.texts(css(".sight")) == ["Is watching nobody. Says to ask Alfie."]
+}

@@ -61,7 +61,9 @@ fn about_the_bus(morning: Morning, queuers: [Note]) -> Advice? {
 
 // Goes upstream of anyone who has been met, or else starts with the most respected.
 fn about_strangers(morning: Morning, queuers: [Note]) -> Advice? {
-  strangers = morning.square.depositors().filter(who => not morning.met.has(who))
+  passengers = queuers.flat_map(note => note.companions)
+  strangers =
+    morning.square.queue.people.filter(who => not morning.met.has(who) and not passengers.has(who))
   for who in strangers {
     follower = queuers.first_where(note => note.can_see.has(who)) else continue
     return Advice.trace(who, follower.grounds.who)

@@ -86,6 +86,7 @@ view Notes(note: Note, is_talking: Bool) {
   <p class="sight">
     if note.can_see.is_empty() { "Is watching nobody." } else { "Can see {names(note.can_see)}." }
     if note.grounds.who.is_wary and note.grounds.scrap != :ticket { " Distrusts announcements." }
+    if not note.companions.is_empty() { " Is travelling with {names(note.companions)}." }
     if note.lead is some(witness) and not is_talking { " Says to ask {witness.title}." }
   </p>
 }

@@ -26,6 +26,7 @@ pub fn testimony(note: Note) -> Text {
   grounds = note.grounds
   var said = "{greeting(grounds.who)} {scrap_line(grounds.scrap)}"
   if note.lead is some(witness) { said.add(" Ask {witness.title}, who was there too.") }
+  if not note.companions.is_empty() { said.add(" It's the same with {names(note.companions)}.") }
 
   followed = in_the_queue(grounds)
   if grounds.scrap is :hunch(_) and grounds.favour_queuing() and not followed.is_empty() {
