@@ -1,5 +1,5 @@
 import test_tabs { BrowserTab, css, wait }
-import ../helpers { step_outside, talk }
+import ../helpers { name_button, step_outside, talk }
 
 with test_tabs
 
@@ -18,6 +18,11 @@ fn coat_at(tab: BrowserTab, place: Int) -> Text {
   color_at(tab, 152.0 + 45.0 * F64(place) + 11.5, 286.0)
 }
 
+// The places near the front of the queue that have a red ring under the chin.
+fn ringed_places(tab: BrowserTab) -> List<Int> {
+  [0, 1, 2, 3, 4, 5].filter(place => color_at(tab, 152.0 + 45.0 * F64(place), 281.0) == "b5382a")
+}
+
 test "the picture shows the aunt leave her place, and Mrs Tubb close up into it" {
   tab = step_outside()
   wait(6s)
@@ -33,4 +38,14 @@ test "with less motion, people are in their places at once" {
   tab.set_reduced_motion(true)
   wait(500ms)
   expect coat_at(tab, 3) == aunts_coat and coat_at(tab, 5) == tubbs_coat
+}
+
+test "once someone has been asked, a ring marks each face that they can see, and no other" {
+  tab = step_outside()
+  tab.click(name_button("Aunt Maud"))
+  wait(6s)
+  expect ringed_places(tab) == []
+  talk(tab, "Aunt Maud")
+  wait(6s)
+  expect ringed_places(tab) == [0, 2]
 }
