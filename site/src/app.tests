@@ -1,4 +1,4 @@
-import test_tabs { css, wait }
+import test_tabs { becomes_true, css, wait }
 import ./helpers {
   approach, click_square, name_button, open_page, queue, step_outside, talk, tally,
 }
@@ -150,4 +150,12 @@ test "a passenger points out the other passenger, and someone who had a fright n
   expect tab.texts(css(".sight")) == ["Is watching nobody. Is travelling with Mr Lomax."]
   talk(tab, "Posy")
   expect tab.texts(css(".sight")) == ["Is watching nobody. Says to ask Alfie."]
+}
+
+test "the count turns red only once it's more than the till can pay" {
+  tab = open_page()
+  expect becomes_true(20s, () => tally(tab)[2] == "3")
+  expect tab.count(css(".too-many")) == 0
+  expect becomes_true(20s, () => tally(tab)[2] == "4")
+  expect tab.count(css(".too-many")) == 1
 }
