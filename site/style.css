@@ -22,19 +22,30 @@ h1, h2, h3, p, ul, ol, dl, dd, blockquote, figure { margin: 0; }
 button:not(.primary, .plain, .link, .ghost, [role="tab"], :hover) { background-color: #fffdf6; }
 [tabindex="-1"]:focus { outline: none; }
 
-.page { max-width: 1500px; margin: 0 auto; padding: 0 20px 20px; overflow: clip; background: none; }
+/* The page is as wide as it can be while the square and the roster fit the window's height. */
+.page {
+  max-width: clamp(1180px, (100dvh - 215px) * 1000 / 660 + 414px, 1640px);
+  margin: 0 auto;
+  padding: 0 20px 20px;
+  overflow: clip;
+  background: none;
+}
 
-/* The square is as wide as it can be while it and the roster still fit the window's height. */
 .morning {
   display: grid;
-  grid-template: "stage tally" auto "stage desk" auto "roster desk" 1fr
-    / minmax(0, max(640px, (100dvh - 215px) * 1000 / 660)) 360px;
-  justify-content: center;
+  grid-template: "stage tally" auto "stage desk" auto "roster desk" 1fr / minmax(0, 1fr) 360px;
   min-height: min(100dvh - 72px, 900px);
   gap: 10px 14px;
 }
 
-.stage { grid-area: stage; align-self: start; overflow: hidden; border: 3px solid var(--cream); border-radius: 8px; }
+.stage {
+  grid-area: stage;
+  align-self: start;
+  overflow: hidden;
+  border: 3px solid var(--cream);
+  border-radius: 8px;
+}
+
 #square { display: block; width: 100%; aspect-ratio: 1000 / 660; }
 .is-over-someone { cursor: pointer; }
 

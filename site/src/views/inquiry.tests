@@ -92,3 +92,15 @@ test "leaving the paper with someone picked starts the next morning cleanly" {
   wait(1s)
   expect tab.count(css(".paper")) == 0 and tab.texts(css("#turns")) == ["5"]
 }
+
+test "a click finds the right person when the diagram is zoomed in" {
+  tab = step_outside()
+  read_paper(tab)
+  tab.click("Zoom in")
+  wait(1s)
+  crumb = spot(tab, :crumb)
+  tab.point_at(css(canvas), crumb.x, crumb.y)
+  tab.pointer_down()
+  tab.pointer_up()
+  expect tab.texts(css(".mind > h3")) == ["Mr Crumb, at 11.11"]
+}

@@ -39,5 +39,5 @@ test "the paper opens at its headline, and a whole morning fits a phone" {
   read_paper(tab)
   expect 0.0 <= tab.bounding_box(css(".paper h2")).y < 400.0
   expect tab.bounding_box(css("#diagram")).width == tab.bounding_box(css("#moves")).width
-  expect not tab.overflows_horizontally(css("html, .page, .paper"))
+  expect not tab.overflows_horizontally(css("html, .page, .paper, [role=tablist]"))
 }

@@ -53,7 +53,7 @@ pub fn reply(grounds: Grounds, told: Fact?, is_queuing: Bool) -> Text {
 fn why_stay(grounds: Grounds) -> Text {
   if grounds.scrap is :scare(rumour) { return "It doesn't explain {subject(rumour)}." }
   leader = in_the_queue(grounds).max_by(who => who.respect) else return "I've heard too much today."
-  "I'll go when {leader.title} goes."
+  "{leader.title} hasn't budged."
 }
 
 fn in_the_queue(grounds: Grounds) -> List<Who> {

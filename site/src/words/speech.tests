@@ -23,7 +23,7 @@ test "the reply says whether the word worked, and if not then why" {
   expect reply(told, :late_bus, true).starts_with("Is that all?")
   expect reply(told, :late_bus, false) == "I'm glad to hear it."
   expect reply(Grounds { ..told, sightings: aunt_and_baker }, :late_bus, true)
-    .ends_with("when Aunt Maud goes.")
+    .ends_with("Aunt Maud hasn't budged.")
   expect reply(Grounds { ..told, scrap: :scare(:sacks) }, :late_bus, true)
     .ends_with("explain the sacks.")
   expect reply(told, :explanation(:sacks), true).starts_with("What's all this about the sacks?")
