@@ -1,5 +1,5 @@
 import test_tabs { BrowserTab, css, wait }
-import ../helpers { approach, open_page, read_paper, step_outside, talk, tally }
+import ../helpers { approach, open_page, queue, read_paper, step_outside, talk, tally }
 
 with test_tabs
 
@@ -45,6 +45,18 @@ test "any morning has an address that brings back the same town" {
   tab.click("Skip ahead")
   friend = step_outside(address: tab.address())
   expect tab.address() != "/" and friend.texts(css(".roster li")) == tab.texts(css(".roster li"))
+}
+
+// Only a page test runs the dealer as JavaScript. This is the town that it deals as native code.
+test "an old address opens the town that it has always opened" {
+  tab = step_outside(address: "/?day=1234")
+  expect tally(tab) == ["11.25", "7", "15", "3"]
+  expect queue(tab) == [
+    "Mr Gudgeon", "Miss Lark", "Dr Okafor", "Canon Plum", "Mr Grimes", "Mr Lomax", "Nurse Quill",
+    "Mrs Mistry", "Mr Figaro", "Old Tom", "Aunt Maud", "Mrs Tubb", "Mr Crumb", "Mrs Haddock",
+    "Colonel Brace", "Miss Thrale", "PC Dobbs",
+  ]
+  expect tab.texts(css("#elsewhere li")) == ["Alfie", "Miss Wren", "Posy"]
 }
 
 test "an address with a day that doesn't exist opens Monday" {
