@@ -54,7 +54,7 @@ test "every address gives the town that it has always given" {
 
   // There is one for each thousand days.
   expect checksums.map(checksum => checksum.hex(8)) == [
-    "9fdb1f6c", "d6afb378", "5c15ec74", "7fa45591", "494b0b58", "11bcd2c4", "49edd003", "cdcf4afa",
-    "308456e6", "cd83ca2a",
+    "9fdb1f6c", "39ede319", "4ff18230", "7fa45591", "293c54ce", "11bcd2c4", "49edd003", "7cd0d4c8",
+    "924c6c7e", "cd83ca2a",
   ]
 }

@@ -23,7 +23,7 @@ pub fn setup_for(day: Day) -> Setup {
   var rng = random.new(day)
   loop {
     setup = deal(recipe_for(day), edit rng)
-    if is_good_puzzle(setup) and is_harder_than_monday(setup) { return setup }
+    if is_harder_than_monday(setup) and is_good_puzzle(setup) { return setup }
   }
 }
 
@@ -34,8 +34,8 @@ fn is_good_puzzle(setup: Setup) -> Bool {
   is_crowded
     and with_hindsight(opening) == :calm
     and by_advice(opening) != :run
-    and by_announcement(opening) == :run
     and by_doing_nothing(opening) == :run
+    and not can_announcement_win(opening)
 }
 
 // The queue mustn't be all there in the first few minutes, or all gone after one word to the aunt.
@@ -53,6 +53,17 @@ fn by_doing_nothing(take morning: Morning) -> Outcome {
   morning.wait_until_noon()
   morning.pass_time()
   morning.outcome()
+}
+
+// It's tried on every turn, since a latecomer who misses it on the first may hear it on the second.
+fn can_announcement_win(take morning: Morning) -> Bool {
+  while morning.is_clerk_free() {
+    if by_announcement(copy morning) != :run { return true }
+    morning.wait()
+    morning.pass_time()
+  }
+
+  false
 }
 
 fn by_announcement(take morning: Morning) -> Outcome {

@@ -54,3 +54,14 @@ test "after Monday, the bus and the aunt aren't enough" (day: Day) {
   have_a_word(edit morning, :maud)
   expect (by_doing_nothing(morning) == :run) == (day > 1)
 }
+
+// Each of these days first deals a town that the announcement wins, on the first turn or the
+// second.
+test "the announcement alone doesn't win, even after waiting for a latecomer" {
+  var morning = Morning(setup_for(each(132, 1436)))
+  morning.pass_time()
+  expect by_announcement(morning) == :run
+  morning.wait()
+  morning.pass_time()
+  expect by_announcement(morning) == :run
+}

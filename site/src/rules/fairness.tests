@@ -1,0 +1,115 @@
+// Plays every morning that has an address, since an unfair one can be one in a thousand. The
+// players here are kept apart from the dealer's own, so that a slip in those is noticed.
+import ./advice { advice_for, best_word }
+import ./cast { Who }
+import ./days { last_day, setup_for }
+import ./evidence { Fact, Rumour, Scrap }
+import ./morning { Morning, Setup }
+import ./square { Parts }
+
+fn opening(setup: Setup) -> Morning {
+  var morning = Morning(setup)
+  morning.pass_time()
+  morning
+}
+
+fn talk(edit morning: Morning, who: Who, told: Fact?) {
+  morning.approach(who)
+  morning.take_leave(told)
+  morning.pass_time()
+}
+
+fn wanting_money(morning: Morning) -> Int {
+  expect morning.square.minute == 60
+  morning.square.queue.people.count(who => morning.square.parts[who].scrap != :ticket)
+}
+
+// How many want their money at noon, if the clerk speaks to nobody.
+fn after_silence(take morning: Morning, announces_on_turn: Int?) -> Int {
+  for turn in 0..morning.turns {
+    if turn == announces_on_turn { morning.announce() } else { morning.wait() }
+    morning.pass_time()
+  }
+
+  wanting_money(morning)
+}
+
+fn after_hints(take morning: Morning) -> Int {
+  for _ in 0..morning.turns_left() {
+    if advice_for(morning).person() is some(who) {
+      morning.approach(who)
+      morning.take_leave(best_word(morning, who))
+    } else {
+      morning.wait()
+    }
+
+    morning.pass_time()
+  }
+
+  wanting_money(morning)
+}
+
+fn holders(parts: Parts, scrap: Scrap) -> List<Who> {
+  parts.keys().filter(who => parts[who].scrap == scrap)
+}
+
+// Each fright is explained to whoever had it, and any turns that are left go by the hints.
+fn after_explanations(take morning: Morning) -> Int {
+  parts = copy morning.square.parts
+  for frightened, part in parts {
+    :scare(rumour) = part.scrap else continue
+    talk(edit morning, holders(parts, :explanation(rumour))[0], none)
+    talk(edit morning, frightened, :explanation(rumour))
+  }
+
+  after_hints(morning)
+}
+
+fn faults_of_town(parts: Parts) -> List<Text> {
+  var faults = List<Text>()
+  for who, part in parts {
+    watched = part.can_see
+    if watched.size > 4 { faults.push("{who.name} sees more than four") }
+    if Set.of(watched).size < watched.size { faults.push("{who.name} sees someone twice") }
+    if watched.any(other => other == who or not parts.has(other)) {
+      faults.push("{who.name} sees someone who can't be seen")
+    }
+  }
+
+  // A note and the paper name only one of each.
+  for rumour in Rumour.all {
+    frightened = holders(parts, :scare(rumour)).size
+    if frightened > 1 or holders(parts, :explanation(rumour)).size != frightened {
+      faults.push("{rumour.name} hasn't one fright and one witness")
+    }
+  }
+
+  faults
+}
+
+fn faults_of_puzzle(setup: Setup) -> List<Text> {
+  morning = opening(setup)
+  var faults = List<Text>()
+  if after_silence(morning, none) <= setup.till { faults.push("waiting wins") }
+  for turn in 0..setup.turns {
+    if after_silence(morning, turn) <= setup.till {
+      faults.push("the announcement wins on turn {turn + 1}")
+    }
+  }
+
+  if after_hints(morning) > setup.till { faults.push("the hints lose") }
+  if after_explanations(morning) > 0 { faults.push("hindsight doesn't earn two stars") }
+  faults
+}
+
+test "every morning is a fair puzzle, in a town where nobody sees more than four" {
+  set_time_limit(5m)
+  var unfair = List<Text>()
+  for day in 1..=last_day {
+    setup = setup_for(day)
+    faults = faults_of_town(setup.parts) + faults_of_puzzle(setup)
+    if faults.first() is some(fault) { unfair.push("{day}: {fault}") }
+  }
+
+  expect unfair == []
+}
