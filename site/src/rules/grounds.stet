@@ -29,4 +29,11 @@ pub fn Grounds.balance(self) -> Int {
 }
 
 // On a tie, people have better things to do than queue.
-pub fn Grounds.favour_queuing(self) -> Bool { @balance() > 0 }
+pub fn Grounds.favour_queuing(self) -> Bool {
+  // Other claims rest on this, so it's held to a sum of its own, which leaves nothing out.
+  spec words = @heard.sum(word => Int(word.weight(@who, @scrap)))
+  spec people = @sightings.sum(seen => Int(seen.weight()))
+  claim result == (@scrap.weight() + words + people > 0)
+
+  @balance() > 0
+}

@@ -20,9 +20,19 @@ pub fn last_move(record: [Decision], who: Who) -> Int? {
   record.find_last_where(decision => decision.who() == who and decision.step is not none)
 }
 
-pub fn last_step(record: [Decision], who: Who) -> Step? { record[try last_move(record, who)].step }
+pub fn last_step(record: [Decision], who: Who) -> Step? {
+  claim result == if last_move(record, who) is some(move) { record[move].step } else { none }
+
+  record[try last_move(record, who)].step
+}
 
 pub fn last_grounds(record: [Decision], who: Who) -> read Grounds? {
+  claim (result is none) == not record.any(decision => decision.grounds.who == who)
+  claim every at, decision in record {
+    is_latest = every later in at + 1..record.size { record[later].grounds.who != who }
+    if decision.grounds.who == who and is_latest { result == decision.grounds }
+  }
+
   record[try record.find_last_where(decision => decision.who() == who)].grounds
 }
 
@@ -32,5 +42,13 @@ pub fn sightings(record: [Decision], watched: [Who]) -> List<Sighting> {
     result.has(seen) == (watched.has(seen.who) and last_step(record, seen.who) == seen.step)
   }
 
+  // Nobody who is watched once counts twice.
+  claim result.map(seen => seen.who) == watched.filter(who => last_step(record, who) is not none)
+
   watched.filter_map(who => Sighting { who, step: try last_step(record, who) })
+}
+
+// What has been written down is never changed or struck out.
+pub spec fn continues(record: [Decision], earlier: [Decision]) -> Bool {
+  earlier.size <= record.size and identical(record[..earlier.size], earlier)
 }

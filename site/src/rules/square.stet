@@ -2,8 +2,10 @@
 import ./cast { Who }
 import ./evidence { Scrap, Word }
 import ./grounds { Grounds, Sighting, Step }
-import ./queue { Queue, keeps_order }
-import ./record { Decision, last_grounds, last_step, sightings }
+import ./queue { Queue, is_ahead, keeps_order }
+import ./record { Decision, continues, last_grounds, last_move, last_step, sightings }
+
+part proofs/square
 
 // One person's part in a morning. Nobody can take in a whole square, so `can_see` has the few
 // faces that they pick out.
@@ -28,6 +30,12 @@ pub type Square {
   }
   // The queue holds just those whose last step was to join it.
   claim every who: Who { @queue.has(who) == (last_step(@record, who) == Step.joined) }
+  // They stand in the order in which they last joined it.
+  claim is_in_order_of_joining(@queue.people, @record)
+  // Nothing that happens rewrites the record, or changes anyone's scrap or whom they can see.
+  claim every method {
+    continues(@record, old @record) and identical(@parts, old @parts)
+  }
 
 // The rules for one decision, given those that came before it.
 pub spec fn is_sound(decision: Decision, earlier: [Decision], parts: Parts) -> Bool {
@@ -46,6 +54,20 @@ pub spec fn is_sound(decision: Decision, earlier: [Decision], parts: Parts) -> B
   }
 
   is_here and is_own_evidence and is_what_they_saw and has_changed and follows
+}
+
+spec fn is_in_order_of_joining(people: [Who], record: [Decision]) -> Bool {
+  every first: Who {
+    every second: Who {
+      if is_ahead(people, first, second) { moved_before(record, first, second) }
+    }
+  }
+}
+
+spec fn moved_before(record: [Decision], first: Who, second: Who) -> Bool {
+  last_move(record, first) is some(earlier)
+    and last_move(record, second) is some(later)
+    and earlier < later
 }
 
 pub fn Square.new(take parts: Parts) -> Square { Square { parts } }
@@ -105,7 +127,7 @@ pub fn Square.has_news(self, who: Who) -> Bool {
 pub fn Square.pass_minute(edit self) {
   claim keeps_order(old @queue.people, @queue.people)
   claim @minute == old @minute + 1
-  claim identical(@parts, old @parts) and identical(@heard, old @heard)
+  claim identical(@heard, old @heard)
 
   stirred = @parts.keys().filter(who => @has_news(who))
   prove every later in 0..stirred.size {
@@ -138,6 +160,7 @@ fn Square.reconsider(edit self, who: Who) {
   }
 
   @record.push(Decision { minute: @minute, grounds, step })
+  proof stays_in_order(old @queue.people, @queue.people, old @record, @record, who)
 }
 
 table step_to_take(is_queuing: Bool, wants_to: Bool) -> Step? {

@@ -56,6 +56,21 @@ test "moving the aunt moves whoever was copying her" {
   expect square.grounds_of(:crumb).sightings == [Sighting { who: :maud, step: :left }]
 }
 
+test "someone who leaves and comes back stands at the end, and both moves stay in the record" {
+  var square = small_square()
+  pass(edit square, 6)
+  square.tell(:maud, :fact(:late_bus))
+  square.tell(:tom, :announcement)
+  pass(edit square, 2)
+  expect square.queue.people == [:posy, :tom]
+  square.tell(:maud, :announcement)
+  square.tell(:maud, :fact(:explanation(:sacks)))
+  pass(edit square, 2)
+  expect square.queue.people == [:posy, :tom, :maud, :crumb]
+  expect square.record.filter(decision => decision.who() == :maud).map(decision => decision.step)
+    == [none, Step.joined, Step.left, Step.joined]
+}
+
 test "a passenger stands in the queue, but isn't a depositor" {
   var parts = Parts()
   parts[:wren] = Part { scrap: :ticket }
