@@ -13,12 +13,14 @@ pub data Part { scrap: Scrap, can_see: List<Who> = [], arrives_at: Int = 0 }
 
 pub type Parts = Map<Who, Part>
 
+type Heard = Map<Who, List<Word>>
+
 pub type Square {
   pub readonly parts: Parts,
   pub readonly minute: Int = 0,
   pub readonly queue: Queue = Queue(),
   pub readonly record: List<Decision> = [],
-  heard: Map<Who, List<Word>> = Map(),
+  heard: Heard = Map(),
 }
   // Every decision that has ever been made here kept the rules.
   claim every at in 0..@record.size { is_sound(@record[at], @record[..at], @parts) }
@@ -28,8 +30,16 @@ pub type Square {
       @heard.get(decision.who()) is some(words) and words.has(word)
     }
   }
+  // However often a word is said, it goes on the scales once.
+  claim every _, words in @heard {
+    every later in 0..words.size { not words[..later].has(words[later]) }
+  }
   // The queue holds just those whose last step was to join it.
   claim every who: Who { @queue.has(who) == (last_step(@record, who) == Step.joined) }
+  // They are also just those whose latest grounds were for queuing.
+  claim every who: Who {
+    @queue.has(who) == (last_grounds(@record, who) is some(grounds) and grounds.favour_queuing())
+  }
   // They stand in the order in which they last joined it.
   claim is_in_order_of_joining(@queue.people, @record)
   // Nothing that happens rewrites the record, or changes anyone's scrap or whom they can see.
@@ -68,6 +78,29 @@ spec fn moved_before(record: [Decision], first: Who, second: Who) -> Bool {
   last_move(record, first) is some(earlier)
     and last_move(record, second) is some(later)
     and earlier < later
+}
+
+// Their latest decision was made on the grounds that they have now.
+spec fn is_up_to_date(record: [Decision], who: Who, parts: Parts, heard: Heard) -> Bool {
+  part = parts.get(who) else return false
+  grounds = last_grounds(record, who) else return false
+  grounds.scrap == part.scrap
+    and grounds.heard == (heard.get(who) else [])
+    and grounds.sightings == sightings(record, part.can_see)
+}
+
+// At some place in the record, from `from` on, they either decided or had nothing new to weigh.
+spec fn catches_up(record: [Decision], from: Size, who: Who, parts: Parts, heard: Heard) -> Bool {
+  if record.size < from { return false }
+  if is_up_to_date(record, who, parts, heard) { return true }
+  if record.size == from { return false }
+  last = record.size - 1
+  record[last].grounds.who == who or catches_up(record[..last], from, who, parts, heard)
+}
+
+// It's dated `minute`, and weighs all that has been said to that person.
+spec fn is_current(decision: Decision, minute: Int, heard: Heard) -> Bool {
+  decision.minute == minute and decision.grounds.heard == (heard.get(decision.grounds.who) else [])
 }
 
 pub fn Square.new(take parts: Parts) -> Square { Square { parts } }
@@ -119,6 +152,11 @@ pub fn Square.tell(edit self, who: Who, word: Word) {
 
 // Whether `who` is here, and knows or sees something other than when they last decided.
 pub fn Square.has_news(self, who: Who) -> Bool {
+  claim result
+    == (@parts.get(who) is some(part)
+      and part.arrives_at <= @minute
+      and not is_up_to_date(@record, who, @parts, @heard))
+
   @is_present(who) and last_grounds(@record, who) != @grounds_of(who)
 }
 
@@ -128,6 +166,16 @@ pub fn Square.pass_minute(edit self) {
   claim keeps_order(old @queue.people, @queue.people)
   claim @minute == old @minute + 1
   claim identical(@heard, old @heard)
+  claim every at in (old @record).size..@record.size {
+    is_current(@record[at], old @minute, @heard)
+  }
+
+  // Everyone who is here thinks again, unless their grounds are those that they last decided on.
+  claim every who, part in @parts {
+    if part.arrives_at <= old @minute {
+      catches_up(@record, (old @record).size, who, @parts, @heard)
+    }
+  }
 
   stirred = @parts.keys().filter(who => @has_news(who))
   prove every later in 0..stirred.size {
@@ -139,8 +187,31 @@ pub fn Square.pass_minute(edit self) {
 
     // Nobody has two turns, so nobody can leave and come back within the minute.
     invariant every later in stirred[at..] { @queue.has(later) == old @queue.has(later) }
+    invariant continues(@record, old @record)
+    invariant every new in (old @record).size..@record.size {
+      is_current(@record[new], @minute, @heard)
+    }
 
+    invariant every done in stirred[..at] {
+      catches_up(@record, (old @record).size, done, @parts, @heard)
+    }
+
+    spec before = @record
     @reconsider(who)
+    prove catches_up(@record, (old @record).size, who, @parts, @heard)
+    prove every done in stirred[..at] {
+      catches_up(@record, (old @record).size, done, @parts, @heard)
+    } by {
+      stays_caught_up(before, @record, (old @record).size, done, @parts, @heard)
+    }
+  }
+
+  prove every who, part in @parts {
+    if part.arrives_at <= @minute and not stirred.has(who) {
+      catches_up(@record, (old @record).size, who, @parts, @heard)
+    }
+  } by {
+    stays_caught_up(old @record, @record, (old @record).size, who, @parts, @heard)
   }
 
   @minute += 1
@@ -149,6 +220,10 @@ pub fn Square.pass_minute(edit self) {
 fn Square.reconsider(edit self, who: Who) {
   claim every other: Who { other == who or @queue.has(other) == old @queue.has(other) }
   claim keeps_order(old @queue.people, @queue.people)
+  claim @record.size == (old @record).size + if old @has_news(who) { 1 } else { 0 }
+  claim every new in (old @record).size..@record.size {
+    @record[new].grounds.who == who and is_current(@record[new], @minute, @heard)
+  }
 
   if not @has_news(who) { return }
   grounds = @grounds_of(who)

@@ -71,6 +71,23 @@ test "someone who leaves and comes back stands at the end, and both moves stay i
     == [none, Step.joined, Step.left, Step.joined]
 }
 
+test "a move that's undone before someone's turn comes gives them nothing to think about" {
+  var parts = Parts()
+  parts[:posy] = Part { scrap: :ticket }
+  parts[:maud] = Part { scrap: :hunch(:nothing), can_see: [:posy] }
+  parts[:crumb] = Part { scrap: :hunch(:vault), can_see: [:maud] }
+  var square = Square(parts)
+  pass(edit square, 1)
+  square.tell(:maud, :fact(:late_bus))
+  pass(edit square, 1)
+  expect square.queue.people == [:posy, :crumb] and square.has_news(:crumb)
+  square.tell(:maud, :announcement)
+  square.tell(:maud, :fact(:explanation(:sacks)))
+  pass(edit square, 3)
+  expect square.queue.people == [:posy, :crumb, :maud]
+  expect square.record.count(decision => decision.who() == :crumb) == 1
+}
+
 test "a passenger stands in the queue, but isn't a depositor" {
   var parts = Parts()
   parts[:wren] = Part { scrap: :ticket }

@@ -26,3 +26,22 @@ proof fn stays_in_order(
 
   claim is_in_order_of_joining(after, record)
 }
+
+// Whatever is decided afterward, they still caught up.
+proof fn stays_caught_up(
+  earlier: [Decision],
+  record: [Decision],
+  from: Size,
+  who: Who,
+  parts: Parts,
+  heard: Heard,
+) {
+  require continues(record, earlier)
+  claim if catches_up(earlier, from, who, parts, heard) {
+    catches_up(record, from, who, parts, heard)
+  }
+
+  if record.size > earlier.size {
+    stays_caught_up(earlier, record[..record.size - 1], from, who, parts, heard)
+  }
+}
