@@ -1,6 +1,7 @@
 // The clerk's morning: a few turns before noon, and what can be done with each.
 import ./cast { Who }
 import ./evidence { Fact, Scrap }
+import ./record { continues }
 import ./square { Parts, Square }
 
 // Minutes count from eleven o'clock.
@@ -32,15 +33,54 @@ pub type Morning {
   // Nobody has been told a fact unless the clerk first had it from someone who knew.
   claim every who: Who {
     every fact: Fact {
-      if @square.has_heard(who, :fact(fact)) { is_known(fact, @met, @square.parts) }
+      if @square.has_heard(who, :fact(fact)) { has_source(fact, @met, @square.parts) }
     }
   }
+  // Someone has heard a fact just when the clerk spent a turn on telling it to them.
+  claim every who: Who {
+    every fact: Fact {
+      @square.has_heard(who, :fact(fact)) == @deeds.has(:talk(who, fact))
+    }
+  }
+  // There's at most one announcement, and it was heard by just those who had arrived by then.
+  claim @deeds.count(deed => deed == :announce) <= 1
+  claim every who: Who {
+    @square.has_heard(who, :announcement)
+      == (@deeds.find(:announce) is some(turn)
+        and @square.parts.get(who) is some(part)
+        and part.arrives_at <= noon - (@turns - turn) * minutes_a_turn)
+  }
+  // The clerk has met just those on whom a turn was spent, so nothing is learned for free.
+  claim every who: Who {
+    @met.has(who)
+      == (@talking_to == who or @deeds.any(deed => deed is :talk(other, _) and other == who))
+  }
+  // Nothing that has been decided or done can be taken back, and the terms never change.
+  claim every method {
+    continues(@square.record, old @square.record)
+      and (old @deeds).size <= @deeds.size
+      and @deeds[..(old @deeds).size] == old @deeds
+      and identical(@square.parts, old @square.parts)
+      and (@turns, @till) == (old @turns, old @till)
+  }
+
+spec fn has_source(fact: Fact, met: [Who], parts: Parts) -> Bool {
+  any who in met {
+    parts.get(who) is some(part) and match fact {
+      :late_bus => part.scrap == :ticket
+      :explanation(rumour) => part.scrap == :explanation(rumour)
+    }
+  }
+}
 
 fn is_known(fact: Fact, met: [Who], parts: Parts) -> Bool {
   met.any(who => parts.get(who) is some(part) and part.scrap.fact() == fact)
 }
 
 pub fn Morning.new(setup: Setup) -> Morning {
+  claim identical(result.square.parts, setup.parts)
+    and (result.turns, result.till) == (setup.turns, setup.till)
+
   Morning { square: Square(setup.parts), turns: setup.turns, till: setup.till }
 }
 
@@ -54,6 +94,13 @@ pub fn Morning.is_clock_running(self) -> Bool { @square.minute < @start_of_turn(
 pub fn Morning.is_over(self) -> Bool { @square.minute == noon }
 
 pub fn Morning.is_clerk_free(self) -> Bool {
+  // Each turn begins on its minute, and the clock waits there until it has been spent.
+  spec turns_left = @turns - @deeds.size
+  claim result
+    == (turns_left > 0
+      and @talking_to is none
+      and @square.minute == noon - turns_left * minutes_a_turn)
+
   not @is_clock_running() and @turns_left() > 0 and @talking_to is none
 }
 
@@ -68,21 +115,37 @@ pub fn Morning.facts(self) -> List<Fact> {
 
 // Whether the clerk knows `fact`, and it would be news to `who`.
 pub fn Morning.can_tell(self, who: Who, fact: Fact) -> Bool {
+  claim result
+    == (has_source(fact, @met, @square.parts)
+      and not has_source(fact, [who], @square.parts)
+      and not @deeds.has(:talk(who, fact)))
+
   is_known(fact, @met, @square.parts)
     and @scrap_of(who).fact() != fact
     and not @square.has_heard(who, :fact(fact))
 }
 
 pub fn Morning.outcome(self) -> Outcome {
+  spec owed = @square.queue.people.count(who => @square.parts[who].scrap != :ticket)
+  claim (result == :calm) == (owed == 0)
+  claim (result == :run) == (owed > @till)
+
   waiting = @square.depositors().size
   if waiting == 0 { :calm } else if waiting <= @till { :held } else { :run }
 }
 
 pub fn Morning.pass_minute(edit self) {
+  claim @square.minute
+    == min(old @square.minute + 1, noon - (@turns - @deeds.size) * minutes_a_turn)
+  claim @deeds == old @deeds
+
   if @is_clock_running() { @square.pass_minute() }
 }
 
 pub fn Morning.pass_time(edit self) {
+  claim @square.minute == noon - (@turns - @deeds.size) * minutes_a_turn
+  claim @deeds == old @deeds
+
   while @is_clock_running() { @square.pass_minute() }
 }
 
@@ -92,6 +155,11 @@ pub fn Morning.pass_time(edit self) {
 pub fn Morning.approach(edit self, who: Who) {
   // To be asked a question is no evidence of anything.
   claim identical(@square, old @square)
+  claim if old @is_clerk_free() and @square.is_present(who) {
+    @talking_to == who
+  } else {
+    identical(self, old self)
+  }
 
   if not @is_clerk_free() or not @square.is_present(who) { return }
   @talking_to = who
@@ -100,6 +168,13 @@ pub fn Morning.approach(edit self, who: Who) {
 
 // Ends the conversation, after passing on one fact or none.
 pub fn Morning.take_leave(edit self, told: Fact?) {
+  // The deed that's written down is the one that was chosen.
+  claim if old @talking_to is some(who) and (if told is some(fact) { old @can_tell(who, fact) }) {
+    @deeds == old @deeds + [Deed.talk(who, told)] and @talking_to is none
+  } else {
+    identical(self, old self)
+  }
+
   who = @talking_to else return
   if told is some(fact) {
     if not @can_tell(who, fact) { return }
@@ -112,9 +187,25 @@ pub fn Morning.take_leave(edit self, told: Fact?) {
 
 // It can be read once, and only those who are in the square hear it.
 pub fn Morning.announce(edit self) {
+  claim if old @is_clerk_free() and not old @deeds.has(:announce) {
+    @deeds == old @deeds + [Deed.announce]
+  } else {
+    identical(self, old self)
+  }
+
   if not @is_clerk_free() or @has_announced() { return }
-  for who in @square.present() { @square.tell(who, :announcement) }
+  hearers = @square.present()
+  for at, who in hearers {
+    invariant every other: Who {
+      @square.has_heard(other, :announcement) == hearers[..at].has(other)
+    }
+
+    @square.tell(who, :announcement)
+  }
+
   @deeds.push(:announce)
+  prove @deeds.find(:announce) == (old @deeds).size
+  prove every who: Who { hearers.has(who) == @square.is_present(who) }
 }
 
 pub fn Morning.wait(edit self) {

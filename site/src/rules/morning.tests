@@ -1,4 +1,5 @@
 import ./monday
+import ./square { Part }
 
 // Monday, at the moment when the clerk comes out.
 fn opening() -> Morning {
@@ -106,4 +107,18 @@ test "nothing can be done after the last turn" {
   expect morning.is_over()
   talk(edit morning, :alfie)
   expect morning.met == [:tom] and morning.square.minute == noon
+}
+
+test "a fact reaches only the person who is told it, however full the square is" {
+  var setup = monday.setup()
+  for who in Who.all {
+    _ = setup.parts.get_or_insert(who, Part { scrap: :hunch(:nothing) })
+  }
+
+  var morning = Morning(setup)
+  morning.pass_time()
+  talk(edit morning, :wren)
+  talk(edit morning, :maud, :late_bus)
+  expect morning.deeds == [:talk(:wren, none), :talk(:maud, :late_bus)]
+  expect Who.all.filter(who => not morning.square.grounds_of(who).heard.is_empty()) == [:maud]
 }
