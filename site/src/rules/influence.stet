@@ -1,8 +1,8 @@
 // Who joined or left because of whom. The evening paper draws these and nothing else.
 import ./evidence { Word }
 import ./grounds { Sighting, Step }
-import ./record { Decision, last_move }
-import ./square { Square }
+import ./record { Decision, last_move, last_step }
+import ./square { Square, is_sound }
 
 // A move is named by its place in the record, since one person may join more than once.
 pub type Cause = move(Int) | word(Word)
@@ -13,30 +13,72 @@ pub data Influence { cause: Cause, move: Int }
 pub fn influences(square: Square, step: Step) -> List<Influence> {
   claim every influence in result { really_entered(influence, square, step) }
 
+  // None is left out, unless the person would have come anyway, and then they all are.
+  claim every influence: Influence {
+    result.has(influence)
+      == (really_entered(influence, square, step)
+        and not would_have_come_anyway(square.record[influence.move]))
+  }
+
   var found = List<Influence>()
   for move, decision in square.record {
-    invariant every influence in found { really_entered(influence, square, step) }
+    invariant every influence: Influence {
+      found.has(influence)
+        == (influence.move < move
+          and really_entered(influence, square, step)
+          and not would_have_come_anyway(square.record[influence.move]))
+    }
 
     if decision.step != step or is_on_own_account(decision) { continue }
-    grounds = decision.grounds
-    for word in grounds.heard {
-      invariant every influence in found { really_entered(influence, square, step) }
-
-      if leans_to(step, grounds.weight_of(word)) {
-        found.push(Influence { cause: :word(word), move })
-      }
-    }
-
-    for seen in grounds.sightings {
-      invariant every influence in found { really_entered(influence, square, step) }
-
-      if seen.step != step { continue }
-      earlier = last_move(square.record[..move], seen.who) else continue
-      found.push(Influence { cause: :move(earlier), move })
-    }
+    found.extend(from_words(square, move, step))
+    found.extend(from_sightings(square, move, step))
   }
 
   found
+}
+
+fn from_words(square: Square, move: Int, step: Step) -> List<Influence> {
+  require 0 <= move < square.record.size and square.record[move].step == step
+  claim every influence: Influence {
+    result.has(influence)
+      == (influence.move == move
+        and influence.cause is :word(_)
+        and really_entered(influence, square, step))
+  }
+
+  grounds = square.record[move].grounds
+  grounds.heard
+    .filter(word => leans_to(step, grounds.weight_of(word)))
+    .map(word => Influence { cause: :word(word), move })
+}
+
+fn from_sightings(square: Square, move: Int, step: Step) -> List<Influence> {
+  require 0 <= move < square.record.size and square.record[move].step == step
+  claim every influence: Influence {
+    result.has(influence)
+      == (influence.move == move
+        and influence.cause is :move(_)
+        and really_entered(influence, square, step))
+  }
+
+  earlier = square.record[..move]
+  grounds = square.record[move].grounds
+  prove is_sound(square.record[move], earlier, square.parts)
+  prove every seen in grounds.sightings {
+    square.parts[grounds.who].can_see.has(seen.who) and last_step(earlier, seen.who) == seen.step
+  }
+
+  prove every seen in grounds.sightings {
+    if seen.step == step {
+      last_move(earlier, seen.who) is some(at)
+        and really_entered(Influence { cause: :move(at), move }, square, step)
+    }
+  }
+
+  grounds.sightings.filter_map(seen => {
+    if seen.step != step { return none }
+    Influence { cause: :move(try last_move(earlier, seen.who)), move }
+  })
 }
 
 // The cause was among the grounds of the decision, and weighed the way that it went. If it was
@@ -48,7 +90,7 @@ spec fn really_entered(influence: Influence, square: Square, step: Step) -> Bool
   if decision.step != step { return false }
   match influence.cause {
     :word(word) => {
-      weight = grounds.weight_of(word)
+      weight = word.weight(grounds.who, grounds.scrap)
       grounds.heard.has(word) and if step == :joined { weight > 0 } else { weight < 0 }
     }
     :move(seen) => {
@@ -61,6 +103,18 @@ spec fn really_entered(influence: Influence, square: Square, step: Step) -> Bool
   }
 }
 
+// They joined, and would have done so with nothing on that side of the scales but their own scrap.
+spec fn would_have_come_anyway(decision: Decision) -> Bool {
+  grounds = decision.grounds
+  calming = grounds.heard.filter(word => word.weight(grounds.who, grounds.scrap) < 0)
+  gave_up = grounds.sightings.count(seen => seen.step == :left)
+  decision.step == Step.joined
+    and grounds.scrap.weight()
+        + calming.sum(word => Int(word.weight(grounds.who, grounds.scrap)))
+        - gave_up
+      > 0
+}
+
 fn leans_to(step: Step, weight: Int) -> Bool {
   match step {
     :joined => weight > 0
@@ -71,6 +125,8 @@ fn leans_to(step: Step, weight: Int) -> Bool {
 // Whether they joined on a scrap that outweighed everything against it. They would have come
 // anyway, so it would be unfair to blame whoever they happened to see.
 pub fn is_on_own_account(decision: Decision) -> Bool {
+  claim result == would_have_come_anyway(decision)
+
   grounds = decision.grounds
   against = grounds.heard.sum(word => min(Int(grounds.weight_of(word)), 0))
     + grounds.sightings.sum(seen => min(Int(seen.weight()), 0))

@@ -1,8 +1,10 @@
 import ./advice { have_a_word }
 import ./cast { Who }
 import ./days { Day, setup_for }
+import ./grounds { Grounds }
 import ./monday
 import ./morning { Morning, Setup }
+import ./plays { Turn, played_until_noon }
 
 fn opening(setup: Setup) -> Morning {
   var morning = Morning(setup)
@@ -65,16 +67,97 @@ test "an announcement that backfires is blamed" {
   expect arrows(morning, :joined).last() == "announcement > tom"
 }
 
+test "someone who leaves over two words gets an arrow for each" {
+  var morning = opening(monday.setup())
+  for who in [Who.wren, :posy, :alfie, :posy] { have_a_word(edit morning, who) }
+  expect arrows(morning, :left).filter(arrow => arrow.ends_with("> posy"))
+    == ["clerk > posy", "clerk > posy"]
+}
+
+test "a fright that's been talked down needs company, and the company is blamed" {
+  // Posy's fright is 4, the bus is 2 against and the announcement 1, and she sees the baker give
+  // up.
+  grounds = Grounds {
+    who: :posy,
+    scrap: :scare(:suitcase),
+    heard: [:fact(:late_bus), :announcement],
+    sightings: [Sighting { who: :maud, step: :joined }],
+  }
+
+  expect is_on_own_account(Decision { minute: 0, grounds, step: Step.joined })
+  sightings = grounds.sightings + [Sighting { who: :crumb, step: :left }]
+  expect not is_on_own_account(Decision {
+    minute: 0,
+    grounds: Grounds { ..grounds, sightings },
+    step: Step.joined,
+  })
+}
+
+// What the handbook says that a word weighs with someone who isn't a passenger.
+fn handbook_weight(word: Word, grounds: Grounds) -> Int {
+  match word {
+    :announcement => if grounds.who.is_wary { 1 } else { -1 }
+    :fact(:late_bus) => -2
+    :fact(:explanation(rumour)) => if grounds.scrap == :scare(rumour) { -7 } else { 1 }
+  }
+}
+
+// Only a ticket or a fright can bring someone by itself, and a fright is worth 4.
+fn needed_nobody(grounds: Grounds) -> Bool {
+  if grounds.scrap is not :scare(_) { return grounds.scrap == :ticket }
+  var left_over = 4 - grounds.sightings.count(seen => seen.step == :left)
+  for word in grounds.heard { left_over += min(handbook_weight(word, grounds), 0) }
+  left_over > 0
+}
+
+// Replays the record, with none of the code that's being checked.
+fn plainly_traced(square: Square, step: Step) -> List<Influence> {
+  var traced = List<Influence>(), latest_moves = Map<Who, Int>()
+  for move, decision in square.record {
+    if decision.step is none { continue }
+    grounds = decision.grounds
+    if decision.step == step and not (step == :joined and needed_nobody(grounds)) {
+      for word in grounds.heard {
+        if (handbook_weight(word, grounds) > 0) == (step == :joined) {
+          traced.push(Influence { cause: :word(word), move })
+        }
+      }
+
+      for other in square.parts[grounds.who].can_see {
+        seen = latest_moves.get(other) else continue
+        if square.record[seen].step == step { traced.push(Influence { cause: :move(seen), move }) }
+      }
+    }
+
+    latest_moves[grounds.who] = move
+  }
+
+  traced
+}
+
+test "the influences are those that a plain replay finds, each once" (
+  day: Day,
+  turns: List<Turn>,
+  step: Step,
+) {
+  square = played_until_noon(day, turns).square
+  expect influences(square, step) == plainly_traced(square, step)
+}
+
 test "every move has a cause, unless it was on the person's own account" (
   day: Day,
+  turns: List<Turn>,
   visits: List<Who>,
   step: Step,
 ) {
-  var morning = opening(setup_for(day))
-  for who in visits { have_a_word(edit morning, who) }
-  traced = influences(morning.square, step)
-  for move, decision in morning.square.record {
-    if decision.step != step { continue }
-    expect traced.any(influence => influence.move == move) != is_on_own_account(decision)
+  var visited = opening(setup_for(day))
+  for who in visits { have_a_word(edit visited, who) }
+  for morning in [visited, played_until_noon(day, turns)] {
+    traced = influences(morning.square, step)
+    for move, decision in morning.square.record {
+      if decision.step != step { continue }
+      is_own_account = step == :joined and needed_nobody(decision.grounds)
+      expect traced.any(influence => influence.move == move) != is_own_account
+    }
   }
 }

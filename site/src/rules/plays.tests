@@ -1,0 +1,33 @@
+// Generated mornings, for the tests of whatever is read from one.
+import ./advice { advice_for, have_a_word }
+import ./days { Day, setup_for }
+import ./morning { Morning }
+
+// `chat` picks someone who is here and something that can be said to them, however unwise.
+pub type Turn = take_hint | chat(person: u8, fact: u8) | announce | wait
+
+pub fn take_turn(edit morning: Morning, turn: Turn) {
+  match turn {
+    :take_hint => if advice_for(morning).person() is some(who) { have_a_word(edit morning, who) }
+    :chat(person, fact) => {
+      people = morning.square.present()
+      who = people[Int(person) % people.size]
+      morning.approach(who)
+      facts = morning.facts().filter(known => morning.can_tell(who, known))
+      morning.take_leave(facts.get(Int(fact) % (facts.size + 1)))
+    }
+    :announce => morning.announce()
+    :wait => morning.wait()
+  }
+
+  morning.pass_time()
+}
+
+pub fn played_until_noon(day: Day, turns: [Turn]) -> Morning {
+  var morning = Morning(setup_for(day))
+  morning.pass_time()
+  for turn in turns { take_turn(edit morning, turn) }
+  morning.wait_until_noon()
+  morning.pass_time()
+  morning
+}
