@@ -1,14 +1,7 @@
-import ../rules/advice { have_a_word }
-import ../rules/cast { Who }
-import ../rules/days { Day, setup_for }
-import ../rules/morning { Morning }
+import ../rules/days { Day }
+import ../rules/plays { Turn, played_until_noon }
 
-fn played(day: Day, visits: [Who]) -> Square {
-  var morning = Morning(setup_for(day))
-  morning.pass_time()
-  for who in visits { have_a_word(edit morning, who) }
-  morning.square
-}
+fn played(day: Day, turns: [Turn]) -> Square { played_until_noon(day, turns).square }
 
 fn names(square: Square, nodes: [Cause]) -> List<Str> {
   nodes
@@ -18,10 +11,10 @@ fn names(square: Square, nodes: [Cause]) -> List<Str> {
 
 test "every arrow runs rightward from its cause to its move, and through nobody else" (
   day: Day,
-  visits: List<Who>,
+  turns: List<Turn>,
   step: Step,
 ) {
-  chart = Chart(played(day, visits), step)
+  chart = Chart(played(day, turns), step)
   for arrow in chart.arrows {
     route = arrow.route
     expect route.first() == chart.nodes[arrow.influence.cause]
@@ -38,10 +31,10 @@ test "every arrow runs rightward from its cause to its move, and through nobody 
 
 test "each move has one place, inside the picture and clear of the others" (
   day: Day,
-  visits: List<Who>,
+  turns: List<Turn>,
   step: Step,
 ) {
-  square = played(day, visits)
+  square = played(day, turns)
   chart = Chart(square, step)
   expect names(square, chart.nodes.keys()).size
     == square.record.count(decision => decision.step == step)

@@ -1,6 +1,6 @@
 import ./advice { have_a_word }
 import ./cast { Who }
-import ./days { Day, setup_for }
+import ./days { Day }
 import ./grounds { Grounds }
 import ./monday
 import ./morning { Morning, Setup }
@@ -147,17 +147,13 @@ test "the influences are those that a plain replay finds, each once" (
 test "every move has a cause, unless it was on the person's own account" (
   day: Day,
   turns: List<Turn>,
-  visits: List<Who>,
   step: Step,
 ) {
-  var visited = opening(setup_for(day))
-  for who in visits { have_a_word(edit visited, who) }
-  for morning in [visited, played_until_noon(day, turns)] {
-    traced = influences(morning.square, step)
-    for move, decision in morning.square.record {
-      if decision.step != step { continue }
-      is_own_account = step == :joined and needed_nobody(decision.grounds)
-      expect traced.any(influence => influence.move == move) != is_own_account
-    }
+  square = played_until_noon(day, turns).square
+  traced = influences(square, step)
+  for move, decision in square.record {
+    if decision.step != step { continue }
+    is_own_account = step == :joined and needed_nobody(decision.grounds)
+    expect traced.any(influence => influence.move == move) != is_own_account
   }
 }

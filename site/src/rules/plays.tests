@@ -1,14 +1,17 @@
 // Generated mornings, for the tests of whatever is read from one.
 import ./advice { advice_for, have_a_word }
+import ./cast { Who }
 import ./days { Day, setup_for }
 import ./morning { Morning }
 
-// `chat` picks someone who is here and something that can be said to them, however unwise.
-pub type Turn = take_hint | chat(person: u8, fact: u8) | announce | wait
+// On a visit the clerk says the best thing. A chat picks someone who is here and something that
+// can be said to them, however unwise.
+pub type Turn = take_hint | visit(Who) | chat(person: u8, fact: u8) | announce | wait
 
 pub fn take_turn(edit morning: Morning, turn: Turn) {
   match turn {
     :take_hint => if advice_for(morning).person() is some(who) { have_a_word(edit morning, who) }
+    :visit(who) => have_a_word(edit morning, who)
     :chat(person, fact) => {
       people = morning.square.present()
       who = people[Int(person) % people.size]

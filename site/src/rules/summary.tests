@@ -1,0 +1,38 @@
+import ./days { Day }
+import ./plays { Turn, played_until_noon }
+
+test "the paper's figures are those that a plain count gives" (day: Day, turns: List<Turn>) {
+  square = played_until_noon(day, turns).square
+  var depositors = Set<Who>(), with_hunches = Set<Who>(), counts = List<Peak>()
+  for decision in square.record {
+    who = decision.grounds.who
+    scrap = square.parts[who].scrap
+    if decision.step == :left { _ = depositors.swap_remove(who) }
+    if decision.step == :joined and scrap != :ticket { depositors.add(who) }
+    if decision.step == :joined and scrap is :hunch(_) { with_hunches.add(who) }
+    counts.push(Peak { depositors: depositors.size, minute: decision.minute + 1 })
+  }
+
+  most = counts.map(count => count.depositors).max()
+  expect counts.first_where(count => count.depositors == most) == peak(square)
+  expect copiers(square) == with_hunches
+  expect Set.of(square.depositors()) == depositors
+}
+
+fn followers_of(square: Square, leader: Who) -> Set<Who> {
+  Set.of(
+    influences(square, :joined)
+      .filter(link => link.cause is :move(seen) and square.record[seen].who() == leader)
+      .map(link => square.record[link.move].who())
+  )
+}
+
+test "nobody was more copied than the person whom the paper names" (day: Day, turns: List<Turn>) {
+  square = played_until_noon(day, turns).square
+  named = largest_following(square) else panic("somebody is copied on every morning")
+  expect Set.of(named.followers) == followers_of(square, named.leader)
+  for other in square.present() {
+    expect (followers_of(square, other).size, other.respect)
+      <= (named.followers.size, named.leader.respect)
+  }
+}
