@@ -2,8 +2,9 @@
 // morning that he can win is one that can be won without luck or a second try.
 import ./cast { Who }
 import ./evidence { Fact }
+import ./grounds { Grounds }
 import ./morning { Morning }
-import ./notebook { Note, note_on, notes }
+import ./notebook { Note, Notebook, note_on, notes }
 
 pub type Advice =
   | explain_to(Who)
@@ -23,20 +24,37 @@ pub fn Advice.person(self) -> Who? {
 }
 
 pub fn advice_for(morning: Morning) -> Advice {
-  if morning.square.depositors().is_empty() { return :wait }
-  queuers = notes(morning).filter(note => morning.square.queue.has(note.grounds.who))
-  about_rumours(morning, queuers)
-    else about_the_bus(morning, queuers)
-    else about_strangers(morning, queuers)
+  if morning.square.depositors().is_empty() { :wait } else { advice_from(Notebook(morning)) }
+}
+
+// Two mornings that look the same on the page get the same hint, whatever else differs.
+pub proof fn hints_use_no_secrets(one: Morning, other: Morning) {
+  require one.square.queue.people == other.square.queue.people
+  require one.square.present() == other.square.present()
+  require one.turns_left() == other.turns_left()
+  claim if advice_for(one) returns hint and advice_for(other) returns other_hint {
+    is_same_count = one.square.depositors().size == other.square.depositors().size
+    if is_same_count and identical(notes(one), notes(other)) { hint == other_hint }
+  }
+}
+
+fn advice_from(known: Notebook) -> Advice {
+  queuers = known.notes.filter(note => known.queue.has(note.grounds.who))
+  about_rumours(known, queuers)
+    else about_the_bus(known, queuers)
+    else about_strangers(known, queuers)
     else :wait
 }
 
-fn about_rumours(morning: Morning, queuers: [Note]) -> Advice? {
+fn about_rumours(known: Notebook, queuers: [Note]) -> Advice? {
+  facts = known.facts()
   for note in queuers {
-    who = note.grounds.who
-    if best_word(morning, who) is some(:explanation(_)) { return Advice.explain_to(who) }
+    if most_calming(facts, note.grounds) is some(:explanation(_)) {
+      return Advice.explain_to(note.grounds.who)
+    }
+
     lead = note.lead else continue
-    if not morning.met.has(lead) and morning.square.is_present(lead) and morning.turns_left() >= 2 {
+    if not known.has_met(lead) and known.present.has(lead) and known.turns_left >= 2 {
       return Advice.follow_lead(lead)
     }
   }
@@ -44,26 +62,24 @@ fn about_rumours(morning: Morning, queuers: [Note]) -> Advice? {
   none
 }
 
-fn about_the_bus(morning: Morning, queuers: [Note]) -> Advice? {
-  if not morning.facts().has(:late_bus) {
-    front = try morning.square.queue.people.first_where(who => not morning.met.has(who))
+fn about_the_bus(known: Notebook, queuers: [Note]) -> Advice? {
+  if not known.facts().has(:late_bus) {
+    front = try known.queue.first_where(who => not known.has_met(who))
     return Advice.ask_the_front(front)
   }
 
   wavering = queuers.filter(note => {
     grounds = note.grounds
-    morning.can_tell(grounds.who, :late_bus)
-      and grounds.balance() + grounds.weight_of(:fact(:late_bus)) <= 0
+    would_calm(:late_bus, grounds) and grounds.balance() + grounds.weight_of(:fact(:late_bus)) <= 0
   })
 
   Advice.mention_bus_to((try wavering.max_by(note => note.grounds.who.respect)).grounds.who)
 }
 
 // Goes upstream of anyone who has been met, or else starts with the most respected.
-fn about_strangers(morning: Morning, queuers: [Note]) -> Advice? {
+fn about_strangers(known: Notebook, queuers: [Note]) -> Advice? {
   passengers = queuers.flat_map(note => note.companions)
-  strangers =
-    morning.square.queue.people.filter(who => not morning.met.has(who) and not passengers.has(who))
+  strangers = known.queue.filter(who => not known.has_met(who) and not passengers.has(who))
   for who in strangers {
     follower = queuers.first_where(note => note.can_see.has(who)) else continue
     return Advice.trace(who, follower.grounds.who)
@@ -74,10 +90,15 @@ fn about_strangers(morning: Morning, queuers: [Note]) -> Advice? {
 
 // The most calming thing that the clerk could say to `who`, if there is one.
 pub fn best_word(morning: Morning, who: Who) -> Fact? {
-  grounds = (try note_on(morning, who)).grounds
-  morning.facts()
-    .filter(fact => morning.can_tell(who, fact) and grounds.weight_of(:fact(fact)) < 0)
-    .min_by(fact => grounds.weight_of(:fact(fact)))
+  most_calming(morning.facts(), (try note_on(morning, who)).grounds)
+}
+
+fn most_calming(facts: [Fact], grounds: Grounds) -> Fact? {
+  facts.filter(fact => would_calm(fact, grounds)).min_by(fact => grounds.weight_of(:fact(fact)))
+}
+
+fn would_calm(fact: Fact, grounds: Grounds) -> Bool {
+  not grounds.heard.has(:fact(fact)) and grounds.weight_of(:fact(fact)) < 0
 }
 
 // Spends a turn on `who`, says the best thing to them, and lets the five minutes pass.

@@ -1,4 +1,6 @@
+import ./days { Day, setup_for }
 import ./monday
+import ./plays { Turn, take_turn }
 
 fn opening() -> Morning {
   var morning = Morning(monday.setup())
@@ -60,4 +62,33 @@ test "the best word is never one that spreads a rumour" {
   have_a_word(edit morning, :alfie)
   morning.approach(:maud)
   expect morning.can_tell(:maud, :explanation(:suitcase)) and best_word(morning, :maud) is none
+}
+
+test "a hint can always be taken, and what it says is so" (day: Day, turns: List<Turn>) {
+  var morning = Morning(setup_for(day))
+  morning.pass_time()
+  for turn in turns {
+    square = copy morning.square
+    advice = advice_for(morning)
+    if advice.person() is some(who) { expect square.is_present(who) }
+    match advice {
+      :explain_to(who) => expect morning.scrap_of(who) is :scare(rumour)
+        and morning.can_tell(who, :explanation(rumour))
+      :mention_bus_to(who) =>
+        expect morning.can_tell(who, :late_bus) and square.grounds_of(who).balance() <= 2
+      :follow_lead(who) =>
+        expect not morning.met.has(who) and morning.scrap_of(who) is :explanation(_)
+      :trace(who, follower) =>
+        expect morning.met.has(follower) and square.parts[follower].can_see.has(who)
+      :ask_the_front(who) | :sound_out(who) =>
+        expect square.queue.has(who) and not morning.met.has(who)
+      :wait => {}
+    }
+
+    for who in morning.met {
+      if best_word(morning, who) is some(fact) { expect morning.can_tell(who, fact) }
+    }
+
+    take_turn(edit morning, turn)
+  }
 }

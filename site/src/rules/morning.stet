@@ -55,6 +55,7 @@ pub type Morning {
     @met.has(who)
       == (@talking_to == who or @deeds.any(deed => deed is :talk(other, _) and other == who))
   }
+  claim every who in @met { @square.is_present(who) }
   // Nothing that has been decided or done can be taken back, and the terms never change.
   claim every method {
     continues(@square.record, old @square.record)
@@ -110,7 +111,15 @@ pub fn Morning.scrap_of(self, who: Who) -> Scrap { @square.parts[who].scrap }
 
 // What the clerk has learned, in the order of learning it.
 pub fn Morning.facts(self) -> List<Fact> {
-  Set.of(@met.filter_map(who => @scrap_of(who).fact())).keys()
+  claim every fact: Fact { result.has(fact) == has_source(fact, @met, @square.parts) }
+
+  learned = @met.filter_map(who => @scrap_of(who).fact())
+  prove every fact in learned { has_source(fact, @met, @square.parts) }
+  prove every fact: Fact {
+    if has_source(fact, @met, @square.parts) { learned.has(fact) }
+  }
+
+  Set.of(learned).keys()
 }
 
 // Whether the clerk knows `fact`, and it would be news to `who`.

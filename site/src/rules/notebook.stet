@@ -1,5 +1,6 @@
 // What the clerk has found out about each person. It has nothing on anyone who hasn't been asked.
 import ./cast { Who }
+import ./evidence { Fact, Scrap }
 import ./grounds { Grounds }
 import ./morning { Morning }
 
@@ -9,6 +10,7 @@ pub data Note { grounds: Grounds, can_see: List<Who>, lead: Who?, companions: Li
 
 pub fn note_on(morning: Morning, who: Who) -> Note? {
   claim (result is none) == not morning.met.has(who)
+  claim if result is some(note) { is_what_they_tell(note, morning, who) }
 
   if not morning.met.has(who) { return none }
   square = morning.square
@@ -20,9 +22,58 @@ pub fn note_on(morning: Morning, who: Who) -> Note? {
   }
 }
 
+// A note is about one person. All that it gives away of others' scraps is who can explain that
+// person's fright, and who wants the same bus.
+spec fn is_what_they_tell(note: Note, morning: Morning, who: Who) -> Bool {
+  parts = morning.square.parts
+  part = parts.get(who) else return false
+  scrap = part.scrap
+  is_their_own = note.grounds.who == who
+    and note.grounds.scrap == scrap
+    and (every other in note.can_see { part.can_see.has(other) })
+  is_their_witness = if note.lead is some(witness) {
+    scrap is :scare(rumour) and parts.get(witness)?.scrap == Scrap.explanation(rumour)
+  } else {
+    true
+  }
+
+  are_their_companions = every other in note.companions {
+    scrap == :ticket and parts.get(other)?.scrap == Scrap.ticket
+  }
+
+  has_nothing_else = note == Note {
+    grounds: note.grounds,
+    can_see: note.can_see,
+    lead: note.lead,
+    companions: note.companions,
+  }
+
+  is_their_own and is_their_witness and are_their_companions and has_nothing_else
+}
+
 pub fn notes(morning: Morning) -> List<Note> {
+  claim every note in result {
+    morning.met.has(note.grounds.who) and is_what_they_tell(note, morning, note.grounds.who)
+  }
+
   morning.met.filter_map(who => note_on(morning, who))
 }
+
+// The notes, and what anyone can see from the bank's steps.
+pub data Notebook { notes: List<Note>, queue: List<Who>, present: List<Who>, turns_left: Int }
+
+pub fn Notebook.new(morning: Morning) -> Notebook {
+  Notebook {
+    notes: notes(morning),
+    queue: morning.square.queue.people,
+    present: morning.square.present(),
+    turns_left: morning.turns_left(),
+  }
+}
+
+pub fn Notebook.has_met(self, who: Who) -> Bool { @notes.any(note => note.grounds.who == who) }
+
+pub fn Notebook.facts(self) -> List<Fact> { @notes.filter_map(note => note.grounds.scrap.fact()) }
 
 fn lead_from(morning: Morning, who: Who) -> Who? {
   :scare(rumour) = morning.scrap_of(who) else return none
@@ -30,6 +81,8 @@ fn lead_from(morning: Morning, who: Who) -> Who? {
 }
 
 fn companions_of(morning: Morning, who: Who) -> List<Who> {
+  claim every other in result { morning.square.parts.get(other)?.scrap == Scrap.ticket }
+
   if morning.scrap_of(who) != :ticket { return [] }
   morning.square.present().filter(other => other != who and morning.scrap_of(other) == :ticket)
 }
