@@ -29,6 +29,19 @@ test "a click on someone in the picture shows their card, which gives nothing aw
   expect tab.count(css("#card")) == 0
 }
 
+test "the names give away nothing about anyone who hasn't been asked" {
+  tab = step_outside()
+  names = ["Miss Wren", "Posy", "Alfie", "Aunt Maud"]
+  for asked, role in ["Wants the bus", "Had a fright", "Knows better", "Only copies"] {
+    for name in names[asked..] {
+      expect tab.attribute(name_button(name), "aria-description") == "Not asked yet"
+    }
+
+    talk(tab, names[asked])
+    expect tab.attribute(name_button(names[asked]), "aria-description") == role
+  }
+}
+
 test "a conversation shows what weighs with someone" {
   tab = step_outside()
   approach(tab, "Colonel Brace")
