@@ -52,6 +52,7 @@ spec fn is_what_they_tell(note: Note, morning: Morning, who: Who) -> Bool {
 }
 
 pub fn notes(morning: Morning) -> List<Note> {
+  claim result.size == morning.met.size
   claim every note in result {
     morning.met.has(note.grounds.who) and is_what_they_tell(note, morning, note.grounds.who)
   }

@@ -127,6 +127,8 @@ pub fn Square.grounds_of(self, who: Who) -> Grounds {
     if @queue.has(other) { result.sightings.has(Sighting { who: other, step: :joined }) }
   }
 
+  claim every word: Word { result.heard.has(word) == @has_heard(who, word) }
+
   part = @parts[who]
   heard = @heard.get(who) else []
   Grounds { who, scrap: part.scrap, heard, sightings: sightings(@record, part.can_see) }
