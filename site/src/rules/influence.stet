@@ -107,12 +107,9 @@ spec fn really_entered(influence: Influence, square: Square, step: Step) -> Bool
 spec fn would_have_come_anyway(decision: Decision) -> Bool {
   grounds = decision.grounds
   calming = grounds.heard.filter(word => word.weight(grounds.who, grounds.scrap) < 0)
+  words = calming.sum(word => Int(word.weight(grounds.who, grounds.scrap)))
   gave_up = grounds.sightings.count(seen => seen.step == :left)
-  decision.step == Step.joined
-    and grounds.scrap.weight()
-        + calming.sum(word => Int(word.weight(grounds.who, grounds.scrap)))
-        - gave_up
-      > 0
+  decision.step == Step.joined and grounds.scrap.weight() + words - gave_up > 0
 }
 
 fn leans_to(step: Step, weight: Int) -> Bool {
