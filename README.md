@@ -34,28 +34,60 @@ The brief leaves a few things open, and this is how they're read here.
 - A person's **evidence** is their own scrap, and whatever the clerk has said to them.
 - An **influence** is something that was on the scales, on the side that won. Someone whose own scrap
   would have brought them anyway is blamed on nobody.
+- A morning is a **fair puzzle** if waiting loses, the announcement alone loses on whichever turn it's
+  made, following the hints wins, and two stars are possible with hindsight. Whoever follows the hints
+  also says the most calming thing that they can in each conversation.
+- An **address** keeps its town. A change to the dealer, the weights or the hints can break that, so
+  make one only on purpose. Days 1436, 2786, 4038, 4121, 7596, 7826, 8065 and 8620 have been dealt
+  again once, because a late announcement won them.
 
 ### Proved
 
-| Rule | Where |
-|-|-|
-| Every decision is made from that person's own scrap, words that were said to them, and what the people they can see had done by then. They queue just when that adds up to more than nothing. | `Square`, `is_sound` |
-| Nobody decides twice running on the same grounds, so they reconsider only when something has changed. | `Square`, `is_sound` |
-| The queue holds just those whose last move was to join it, each once. From one minute to the next nobody is overtaken, and a newcomer stands behind all who were waiting. | `Queue`, `Square.pass_minute` |
-| Every arrow in the diagram's layout stands for a word or a move that was among the grounds of that decision, and weighed the way that it went. A move came first, and was by someone in sight who hadn't gone back on it. | `influences`, `Chart.new` |
-| The reasons that are listed for someone's scales add up to the balance that they go by. | `reasons` |
-| The clerk gets no more turns than the morning has, and can pass on only facts that came from someone who knew. | `Morning` |
+These hold for any town and any way of playing it.
+
+| Rule | Where | Where the proof stops |
+|-|-|-|
+| Every decision is made from that person's own scrap, all that they had heard by then, and what the people they can see had done by then. They queue just when that adds up to more than nothing. | `Square`, `is_sound`, `Square.pass_minute`, `favour_queuing` | It takes the weights and the lists of who can see whom as given. |
+| Someone has heard a fact just when the clerk spent a turn on telling it to them, and the announcement just when they had arrived by the turn on which it was made. Each word counts once. | `Morning`, `Square` | It starts at the call of `take_leave` or `announce`, and not at the button. |
+| Nobody decides twice running on the same grounds. In each minute, everyone who is here thinks again, unless at some point in it their grounds were those that they last decided on. | `is_sound`, `Square.pass_minute` | What changes during a minute may wait for the next, so a wave can still be spreading at noon. |
+| No decision or deed is ever changed or struck out, and nobody's scrap or sight changes. | `Square`, `Morning` | Starting again makes a new morning. |
+| The queue holds just those whose last move was to join it, each once, in the order in which they last joined. From one minute to the next nobody is overtaken. | `Queue`, `Square`, `Square.pass_minute` | Where they stand in the picture is tested. |
+| The diagram's layout has an arrow for each word or move that was among the grounds of a decision to join or leave and weighed the way that it went, and for nothing else. A move came first, and was by someone in sight who hadn't gone back on it. Someone who would have come anyway gets no arrows. | `influences`, `Chart.new` | It says which arrows there are. Their routes and their drawing are tested. |
+| The reasons that are listed for someone's scales add up to the balance that they go by. | `reasons` | Their labels are tested. |
+| The clerk gets no more turns than the morning has, and the clock waits for each. Meeting someone takes a turn, and only a fact from someone who knew can be passed on. | `Morning` | The page's timer is tested. |
+| The outcome is calm just when only passengers are queuing, and a run just when the others are more than the till can pay. | `Morning.outcome` | The stars and the headline that it earns are tested. |
+| The hints use no secrets. Two mornings get the same hint if they have the same notes, queue, people in the square, turns left and count of those who want their money. There's a note on just those who have been met, and of others' scraps it names only a fright's witness and a fellow passenger. | `hints_use_no_secrets`, `note_on` | That a hint is any good is tested. |
+
+A proof says nothing of a call that panics. Indexes and sums that aren't proved safe are checked as the
+page runs.
+
+### Checked as a morning is dealt
+
+The dealer plays out each town, and throws it away unless it's a fair puzzle. Nothing proves that it
+ever finds one, but the tests below deal every day that there is.
 
 ### Only tested
 
-- That people do reconsider when something changes, that the weights are those in the handbook, and
-  that every move which had a cause gets an arrow.
-- That a morning is a fair puzzle. Each is played out as it's dealt, and thrown away unless waiting
-  loses, the announcement alone loses, following the hints wins, and two stars are possible with
-  hindsight. That the hints use no secrets is tested on Monday.
-- That each arrow is routed from its cause to its move, clear of bystanders, on generated mornings.
-- All that's drawn and printed. Page tests play Monday, and read back the queue, the scales, the
-  paper and some pixels of both canvases, against answers that were worked out by hand.
+On all 9,999 mornings, which takes about a minute:
+
+- That the morning is a fair puzzle, by players that are written apart from the dealer's.
+- That nobody sees more than four people, or anyone twice, and that each fright has one witness.
+- That the address gives the town that it has always given. That's run as native code, and one day is
+  also opened in the browser.
+
+On generated mornings, with every kind of turn:
+
+- That every move gets at least one arrow, unless the person would have come anyway, and that no arrow
+  is repeated.
+- That each arrow is routed from its cause to its move, clear of bystanders.
+- That a hint can be taken and says what's so, and that the paper's figures match a plain count.
+
+On examples:
+
+- That the weights are those in the handbook, and that each weekday keeps its best stars.
+- All that's drawn and printed. Page tests play Monday, and read back the queue, the scales, the paper
+  and some pixels of both canvases, against answers that were worked out by hand. On Friday they look
+  for every line, arrowhead and face of both diagrams. No test reads the lettering on a canvas.
 
 A morning is tested with the sound on, but nobody has checked how it sounds.
 
