@@ -61,6 +61,7 @@ pub type Morning {
     continues(@square.record, old @square.record)
       and (old @deeds).size <= @deeds.size
       and @deeds[..(old @deeds).size] == old @deeds
+      and (every who in old @met { @met.has(who) })
       and identical(@square.parts, old @square.parts)
       and (@turns, @till) == (old @turns, old @till)
   }
