@@ -1,23 +1,55 @@
-import test_tabs { BrowserTab, becomes_true, css, wait }
-import ../helpers { open_page, tally }
+import test_tabs { BrowserTab, css, wait }
+import ../helpers { approach, name_button, open_page, talk, tally }
 
 with test_tabs
 
-// Presses a quarter of a second after the clock has stopped, at the foot of where Skip ahead was.
+// Keeps aiming at the foot of Skip ahead, and presses within 400 ms of its going.
 fn press_skip_too_late(tab: BrowserTab) {
-  tab.hover("Skip ahead")
-  link = tab.bounding_box("Skip ahead")
-  tab.point_at("Skip ahead", link.width / 2.0, link.height - 2.0)
-  expect becomes_true(30s, () => tab.count(css("button", text: "Skip ahead")) == 0)
-  wait(250ms)
+  while tab.count(css("button", text: "Skip ahead")) > 0 {
+    link = tab.bounding_box("Skip ahead")
+    tab.point_at("Skip ahead", link.width / 2.0, link.height - 2.0)
+    wait(400ms)
+  }
+
   tab.pointer_down()
   tab.pointer_up()
 }
 
 test "on a phone, a late press on Skip ahead doesn't make the announcement" {
   tab = open_page(address: "/?day=2")
+  tab.set_frame_rate(1)
   tab.resize(390, 900)
   press_skip_too_late(tab)
   wait(1s)
   expect tally(tab)[..2] == ["11.35", "5"] and tab.is_enabled("Announce that the bank is sound")
+}
+
+type Showing = briefing | findings | card
+
+fn start_the_clock(tab: BrowserTab, showing: Showing) {
+  if showing != :briefing { tab.click("Skip ahead") }
+  match showing {
+    :briefing => {}
+    :findings => tab.click("Wait 5 minutes")
+
+    // On day 46, the scales on this card lose a line in the last minute of the turn.
+    :card => {
+      for name in ["Old Tom", "Mr Grimes"] { talk(tab, name) }
+      approach(tab, "Aunt Maud")
+      tab.click("“It's only a queue for the bus.”")
+      tab.click(name_button("Mr Grimes"))
+    }
+  }
+}
+
+test "a late press on Skip ahead spends nothing, whatever the desk shows and wherever it stands" {
+  set_time_limit(3m)
+  tab = open_page(address: "/?day=46")
+  tab.set_frame_rate(1)
+  tab.resize(each(500, 1280), 1200)
+  start_the_clock(tab, each(Showing.all))
+  turns = tally(tab)[1]
+  press_skip_too_late(tab)
+  wait(1s)
+  expect tally(tab)[1] == turns and tab.count(css(".replies")) == 0
 }
