@@ -12,6 +12,9 @@ import ./words/speech
 const eventful_minute = 1s
 const quiet_minute = 130ms
 
+// How long a press may still be on its way to a button that has gone.
+const reaction_time = 500ms
+
 // The address says which day it is, so that a morning can be sent to a friend.
 pub live day: Day = day_in(router.query("day") else "") else 1
 
@@ -30,6 +33,9 @@ pub var reply: Text? = none
 pub var acted_at: Int? = none
 
 pub var is_reading_paper = false
+
+// Whether the buttons that spend a turn can be pressed.
+pub live can_spend_turn = @morning.is_clerk_free() and not let_late_press_pass.running
 
 fn day_in(query: Str) -> Day? { Day.of(try query.to_int()) }
 
@@ -54,8 +60,16 @@ task run_clock {
   loop {
     lengths = pass_minute()
     sound.play_queue(lengths)
+    if not @morning.is_clock_running() { let_late_press_pass() }
     await sleep(if lengths.is_empty() { quiet_minute } else { eventful_minute })
   }
+}
+
+// When the clock stops by itself, Skip ahead goes, and another button may slide into its place.
+action let_late_press_pass() {
+  restart if running
+
+  await sleep(reaction_time)
 }
 
 // Returns how long the queue was after each move in that minute.

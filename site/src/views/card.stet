@@ -29,7 +29,7 @@ pub view Card(who: Who) {
     } else if not game.morning.is_over() {
       <button
         class="primary"
-        disabled={not game.morning.is_clerk_free()}
+        disabled={not game.can_spend_turn}
         on.click={
           game.approach(who)
           Window.focus("card")

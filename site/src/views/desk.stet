@@ -98,10 +98,8 @@ view Counsel() {
   }
 }
 
-// The buttons that spend a turn keep their places, so that a late click on Skip ahead can't land on
-// one of them.
 view Footer() {
-  live is_busy = not game.morning.is_clerk_free()
+  live is_busy = not game.can_spend_turn
 
   <footer>
     if game.morning.is_clock_running() {
