@@ -3,7 +3,7 @@ import ../rules/advice { Advice }
 import ../rules/cast { Who }
 import ../rules/grounds { Step }
 import ../rules/morning { Morning }
-import ../rules/record { Decision }
+import ../rules/square { Square }
 import ./phrases { names }
 
 pub fn advice_line(advice: Advice) -> Text {
@@ -23,8 +23,7 @@ pub fn advice_line(advice: Advice) -> Text {
 
 // What has happened to the queue from the minute `since` onward.
 pub fn news(morning: Morning, since: Int) -> Text {
-  recent = morning.square.record.filter(decision => decision.minute >= since)
-  (left, joined) = (movers(recent, :left), movers(recent, :joined))
+  (left, joined) = (movers(morning.square, since, :left), movers(morning.square, since, :joined))
 
   var sentences = List<Text>()
   if not left.is_empty() { sentences.push("{names(left)} left the queue.") }
@@ -33,6 +32,10 @@ pub fn news(morning: Morning, since: Int) -> Text {
   sentences.join(" ")
 }
 
-fn movers(decisions: [Decision], step: Step) -> List<Who> {
-  Set.of(decisions.filter(decision => decision.step == step).map(decision => decision.who())).keys()
+fn movers(square: Square, since: Int, step: Step) -> List<Who> {
+  // Whoever is said to have joined is in the queue, and whoever is said to have left isn't.
+  claim every who in result { square.queue.has(who) == (step == :joined) }
+
+  moves = square.record.filter(decision => decision.minute >= since and decision.step == step)
+  Set.of(moves.map(decision => decision.who())).keys()
 }
