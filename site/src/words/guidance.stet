@@ -3,6 +3,7 @@ import ../rules/advice { Advice }
 import ../rules/cast { Who }
 import ../rules/grounds { Step }
 import ../rules/morning { Morning }
+import ../rules/record { last_step }
 import ../rules/square { Square }
 import ./phrases { names }
 
@@ -32,10 +33,12 @@ pub fn news(morning: Morning, since: Int) -> Text {
   sentences.join(" ")
 }
 
+// Someone who has moved both ways is named only for the later move.
 fn movers(square: Square, since: Int, step: Step) -> List<Who> {
   // Whoever is said to have joined is in the queue, and whoever is said to have left isn't.
   claim every who in result { square.queue.has(who) == (step == :joined) }
 
   moves = square.record.filter(decision => decision.minute >= since and decision.step == step)
-  Set.of(moves.map(decision => decision.who())).keys()
+  people = Set.of(moves.map(decision => decision.who())).keys()
+  people.filter(who => last_step(square.record, who) == step)
 }
