@@ -1,5 +1,5 @@
 import test_tabs { BrowserTab, css, wait }
-import ../helpers { name_button, step_outside, talk }
+import ../helpers { click_square, name_button, step_outside, talk }
 
 with test_tabs
 
@@ -48,4 +48,10 @@ test "once someone has been asked, a ring marks each face that they can see, and
   talk(tab, "Aunt Maud")
   wait(6s)
   expect ringed_places(tab) == [0, 2]
+}
+
+test "a click on the aunt's name tag, or on her hat, picks her" {
+  tab = step_outside()
+  click_square(tab, 287.0, each(356.0, 232.0))
+  expect tab.texts(css("#card h2")) == ["Aunt Maud"]
 }
