@@ -51,3 +51,19 @@ test "a lineage goes back to the start, and leaves out the side branches" {
   lineage = Chart(square, :joined).lineage(lark else panic("Miss Lark joins on Monday"))
   expect names(square, lineage.keys()) == ["lark", "maud", "plum", "posy", "wren"]
 }
+
+test "a click on a face, or on either line of its caption, finds that move" (
+  day: Day,
+  turns: List<Turn>,
+  step: Step,
+) {
+  chart = Chart(played(day, turns), step)
+  face = [point(0.0, -25.0), point(-25.0, 0.0), point(25.0, 0.0)]
+  caption = [point(-44.0, 37.0), point(44.0, 37.0), point(-55.0, 51.0), point(0.0, 57.0)]
+  for node, at in chart.nodes {
+    expected = if node is :move(move) { some(move) } else { none }
+    expect face.all(spot => chart.move_near(at + spot) == expected)
+    expect caption.all(spot => chart.move_near(at + spot) == expected)
+    expect chart.move_near(point(at.x, chart.height)) is none
+  }
+}
