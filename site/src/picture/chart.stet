@@ -8,7 +8,10 @@ import ./point { Point, point }
 
 pub const node_radius = 26.0
 
-const node_room = 92.0
+// A node's name hangs below it, so it needs more room there than above.
+const room_above = 34.0
+const room_below = 58.0
+
 const lane_room = 14.0
 const margin = 70.0
 const least_width = 860.0
@@ -50,9 +53,12 @@ pub fn Chart.new(square: Square, step: Step) -> Chart {
   Chart { width, height: bottom - top + 112.0, nodes, arrows }
 }
 
+// The move whose face or caption is at `spot`.
 pub fn Chart.move_near(self, spot: Point) -> Int? {
   for node, at in @nodes {
-    if node is :move(move) and at.distance_to(spot) <= node_radius + 14.0 { return move }
+    :move(move) = node else continue
+    is_in_column = (spot.x - at.x).abs() < narrowest_column / 2.0
+    if is_in_column and at.y - room_above <= spot.y < at.y + room_below { return move }
   }
 
   none
@@ -138,9 +144,8 @@ fn Graph.settle(
 
   var floor = -F64.max_value(), placed = List<F64>()
   for (slot, wish) in wishes {
-    // A node's name hangs below it, so it needs more room there than above.
     (above, below) = if @columns[slot.0] == column {
-      (34.0, node_room - 34.0)
+      (room_above, room_below)
     } else {
       (lane_room / 2.0, lane_room / 2.0)
     }

@@ -11,10 +11,29 @@ const front_of_queue = Point { x: 152.0, y: 320.0 }
 const queue_spacing = 45.0
 const beside_the_bank = Point { x: 56.0, y: 322.0 }
 
-// How far from the middle of a figure a click still counts.
-const reach = 52.0
+// How far from a figure or its name tag a click still counts.
+const reach = 40.0
 
-pub data Walker { at: Point, gaze: F64 = 0.0, walked: F64 = 0.0, is_walking: Bool = false }
+pub data Walker {
+  at: Point,
+  gaze: F64 = 0.0,
+  walked: F64 = 0.0,
+  is_walking: Bool = false,
+  is_name_lower: Bool = false,
+}
+
+// The middle of their name tag.
+pub fn Walker.name_at(self) -> Point {
+  @at + point(0.0, if @is_name_lower { 36.0 } else { 15.0 })
+}
+
+// How far `spot` is from them, and then from their name tag, which settles a tie because tags are
+// drawn on top. A tag's width depends on the font, but a guess will do, since the nearest wins.
+fn Walker.gaps_to(self, spot: Point, name: Str) -> (F64, F64) {
+  to_figure = spot.distance_to_box(@at + point(0.0, -42.0), 26.0, 84.0)
+  to_tag = spot.distance_to_box(@name_at(), 6.4 * F64(name.size) + 10.0, 18.0)
+  (min(to_figure, to_tag), to_tag)
+}
 
 pub fn Walker.pose(self, is_worried: Bool) -> Pose {
   Pose { gaze: @gaze, stride: if @is_walking { (@walked / 13.0).sin() } else { 0.0 }, is_worried }
@@ -49,6 +68,11 @@ pub fn Crowd.follow(edit self, morning: Morning, seconds: F64) {
     sight = if morning.talking_to == who { @clerk.at } else { beside_the_bank }
     edit walker = @walkers.get_or_insert(who, Walker { at: way_in(who) })
     walker.walk(place_of(morning, who), sight, seconds)
+
+    // Names in the queue take turns on two lines, since they're wider than their owners.
+    walker.is_name_lower = morning.square.queue.people.find(who) is some(place)
+      and place % 2 == 1
+      and not walker.is_walking
   }
 
   if morning.talking_to is some(who) {
@@ -69,6 +93,6 @@ fn way_in(who: Who) -> Point {
 }
 
 pub fn Crowd.person_near(self, spot: Point) -> Who? {
-  near = @walkers.map((who, walker) => (who, (walker.at + point(0.0, -30.0)).distance_to(spot)))
-  near.filter(((_, gap)) => gap <= reach).min_by(((_, gap)) => gap).map(((who, _)) => who)
+  near = @walkers.map((who, walker) => (who, walker.gaps_to(spot, who.title)))
+  near.filter(((_, gaps)) => gaps.0 <= reach).min_by(((_, gaps)) => gaps).map(((who, _)) => who)
 }

@@ -29,14 +29,12 @@ test "the longest queue that can be dealt fits on the pavement" {
   expect place_in_queue(Who.all.size - 2).x < street.width - 20.0
 }
 
-// Points on someone as they're drawn, from their hat down to the corners of their name tag.
-fn spots_on(who: Who, feet: Point, place: Int?) -> List<Point> {
-  line = if place is some(number) and number % 2 == 1 { 36.0 } else { 15.0 }
-  end = 3.2 * F64(who.title.size) + 5.0
-  var spots: List<Point> = [point(0.0, -84.0), point(0.0, -58.0), point(0.0, -2.0)]
-  for x in [-12.0, 12.0] { spots.extend([point(x, -70.0), point(x, -30.0)]) }
-  for x in [-end, 0.0, end] { spots.extend([point(x, line - 8.0), point(x, line + 8.0)]) }
-  spots.map(spot => feet + spot)
+// The corners of someone's name tag as it's drawn, top left and bottom right.
+fn tag_of(who: Who, crowd: Crowd, morning: Morning) -> (Point, Point) {
+  is_lower = morning.square.queue.people.find(who) is some(place) and place % 2 == 1
+  middle = crowd.walkers[who].at + point(0.0, if is_lower { 36.0 } else { 15.0 })
+  corner = point(3.2 * F64(who.title.size) + 5.0, 8.0)
+  (middle - corner, middle + corner)
 }
 
 test "a click on any part of someone, or of their name tag, finds them" (
@@ -47,8 +45,22 @@ test "a click on any part of someone, or of their name tag, finds them" (
   var crowd = Crowd(morning)
   crowd.follow(morning, 10.0)
   for who, walker in crowd.walkers {
-    for spot in spots_on(who, walker.at, morning.square.queue.people.find(who)) {
-      expect crowd.person_near(spot) == who
+    (first, last) = tag_of(who, crowd, morning)
+    for x in [first.x, walker.at.x, last.x] {
+      for y in [first.y, last.y] { expect crowd.person_near(point(x, y)) == who }
+    }
+
+    for x in [-12.0, 0.0, 12.0] {
+      for y in [-84.0, -70.0, -58.0, -30.0, -2.0] {
+        // A tag can cover the edge of a neighbour's hat.
+        spot = walker.at + point(x, y)
+        covering = crowd.walkers.keys().first_where(other => {
+          (from, to) = tag_of(other, crowd, morning)
+          from.x <= spot.x <= to.x and from.y <= spot.y <= to.y
+        })
+
+        expect crowd.person_near(spot) == (covering else who)
+      }
     }
   }
 }

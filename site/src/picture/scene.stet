@@ -89,16 +89,10 @@ fn draw_walker(pen: Pen, walker: Walker, look: Look, is_worried: Bool) {
 fn Scene.draw_names(self, pen: Pen, morning: Morning) {
   for who, walker in @crowd.walkers {
     if @has_boarded(morning, who) { continue }
-
-    // Names in the queue take turns on two lines, since they're wider than their owners.
-    is_lower = morning.square.queue.people.find(who) is some(place)
-      and place % 2 == 1
-      and not walker.is_walking
-    below = walker.at + point(0.0, if is_lower { 36.0 } else { 15.0 })
-    placed(pen, below, () => draw_name(pen, who.title, known_role(morning, who).color))
+    placed(pen, walker.name_at(), () => draw_name(pen, who.title, known_role(morning, who).color))
   }
 
-  placed(pen, @crowd.clerk.at + point(0.0, 15.0), () => draw_name(pen, "You", "white"))
+  placed(pen, @crowd.clerk.name_at(), () => draw_name(pen, "You", "white"))
 }
 
 fn draw_name(pen: Pen, name: Str, color: Str) {
