@@ -41,3 +41,11 @@ test "the paper opens at its headline, and a whole morning fits a phone" {
   expect tab.bounding_box(css("#diagram")).width == tab.bounding_box(css("#moves")).width
   expect not tab.overflows_horizontally(css("html, .page, .paper, [role=tablist]"))
 }
+
+test "on a small phone, trying again starts with the square in sight" {
+  tab = step_outside(address: "/?day=3")
+  tab.resize(375, 553)
+  read_paper(tab)
+  tab.click("Try this morning again")
+  expect tab.bounding_box(css("#square")).y >= 0.0
+}
