@@ -1,4 +1,4 @@
-import test_tabs { css }
+import test_tabs { css, wait }
 import ../helpers { read_paper, step_outside, talk, tally }
 
 with test_tabs
@@ -48,4 +48,17 @@ test "on a small phone, trying again starts with the square in sight" {
   read_paper(tab)
   tab.click("Try this morning again")
   expect tab.bounding_box(css("#square")).y >= 0.0
+}
+
+test "however a morning is begun from the foot of the paper, it starts at the top of the page" {
+  set_time_limit(120s)
+  (width, height) = each((375, 553), (844, 390))
+  tab = step_outside(address: "/?day=5")
+  tab.resize(width, height)
+  read_paper(tab)
+  way = each("again", "onward", "onward and back")
+  tab.click(if way == "again" { "Try this morning again" } else { "Another morning" })
+  if way == "onward and back" { tab.back() }
+  wait(1s)
+  expect tab.count(css("#square")) == 1 and tab.bounding_box(css("h1")).y >= 0.0
 }
