@@ -1,4 +1,5 @@
 // The morning that's being played, and the clock that drives it.
+import browser
 import router
 import ./progress
 import ./rules/cast { Who }
@@ -128,6 +129,9 @@ pub fn start_again() {
   @reply = none
   @acted_at = none
   @is_reading_paper = false
+
+  // The queue starts to form at once, and has to be watched.
+  Window.scroll("html", 0, 0)
 }
 
 pub fn go_to_any_morning() {
@@ -135,5 +139,8 @@ pub fn go_to_any_morning() {
 }
 
 pub fn go_to_next_morning() {
+  // Back would start this morning again, scrolled to wherever it was left. Window.scroll would
+  // come too late to prevent that.
+  window.scroll_to(0, 0)
   if @day < last_weekday { router.push("?day={@day + 1}") } else { go_to_any_morning() }
 }
