@@ -36,3 +36,7 @@ test "nobody was more copied than the person whom the paper names" (day: Day, tu
       <= (named.followers.size, named.leader.respect)
   }
 }
+
+test "one coming and another going in the same minute make no new peak" {
+  expect peak(played_until_noon(2994, [:announce]).square) == Peak { depositors: 13, minute: 26 }
+}
