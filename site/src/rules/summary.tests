@@ -1,5 +1,7 @@
 import ./days { Day }
+import ./evidence { Scrap, Word }
 import ./plays { Turn, played_until_noon }
+import ./square { Part }
 
 test "the paper's figures are those that a plain count gives" (day: Day, turns: List<Turn>) {
   square = played_until_noon(day, turns).square
@@ -39,4 +41,22 @@ test "nobody was more copied than the person whom the paper names" (day: Day, tu
 
 test "one coming and another going in the same minute make no new peak" {
   expect peak(played_until_noon(2994, [:announce]).square) == Peak { depositors: 13, minute: 26 }
+}
+
+// In a dealt town people seldom come and go in the same minute, so these towns are drawn freely.
+test "the peak is the highest count that the clock stopped on, and the first time that it did" (
+  people: List<(Who, Scrap, Set<Who>)>,
+  minutes: List<List<(Who, Word)>>,
+) {
+  var square =
+    Square(Map.of(people, ((who, scrap, seen)) => (who, Part { scrap, can_see: seen.keys() })))
+  var shown: List<Peak> = [Peak { depositors: 0, minute: 0 }]
+  for words in minutes {
+    for (who, word) in words { square.tell(who, word) }
+    square.pass_minute()
+    shown.push(Peak { depositors: square.depositors().size, minute: square.minute })
+  }
+
+  most = shown.map(count => count.depositors).max()
+  expect shown.first_where(count => count.depositors == most) == peak(square)
 }
