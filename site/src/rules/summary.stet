@@ -5,14 +5,18 @@ import ./square { Square }
 
 pub data Peak { depositors: Int, minute: Int }
 
-// The most depositors that there were at once, and when that was first so.
+// The most depositors that there were at the end of any minute, and when that was first so.
 pub fn peak(square: Square) -> Peak {
   var highest = Peak { depositors: 0, minute: 0 }, depositors = 0
-  for decision in square.record {
-    step = decision.step else continue
-    if decision.grounds.scrap == :ticket { continue }
-    depositors += if step == :joined { 1 } else { -1 }
-    if depositors > highest.depositors { highest = Peak { depositors, minute: decision.seen_at() } }
+  for at, decision in square.record {
+    if decision.step is some(step) and decision.grounds.scrap != :ticket {
+      depositors += if step == :joined { 1 } else { -1 }
+    }
+
+    ends_minute = square.record.get(at + 1)?.minute != decision.minute
+    if ends_minute and depositors > highest.depositors {
+      highest = Peak { depositors, minute: decision.seen_at() }
+    }
   }
 
   highest

@@ -12,6 +12,7 @@ test "the paper's figures are those that a plain count gives" (day: Day, turns: 
     if decision.step == :left { _ = depositors.swap_remove(who) }
     if decision.step == :joined and scrap != :ticket { depositors.add(who) }
     if decision.step == :joined and scrap is :hunch(_) { with_hunches.add(who) }
+    counts.retain(count => count.minute <= decision.minute)
     counts.push(Peak { depositors: depositors.size, minute: decision.minute + 1 })
   }
 
