@@ -62,3 +62,9 @@ test "however a morning is begun from the foot of the paper, it starts at the to
   wait(1s)
   expect tab.count(css("#square")) == 1 and tab.bounding_box(css("h1")).y >= 0.0
 }
+
+test "the tally isn't cut off on the narrowest phone" {
+  tab = step_outside()
+  tab.resize(320, 568)
+  expect not tab.overflows_horizontally(css(".tally"))
+}
