@@ -1,7 +1,7 @@
 .tally {
   grid-area: tally;
   display: flex;
-  height: 62px;
+  min-height: 62px;
   overflow: hidden;
   border-radius: 8px;
   background: var(--cream);
@@ -21,3 +21,8 @@ dd {
 .too-many, .few-enough { color: white; transition: background-color 0.4s; }
 .too-many { background: var(--alarm); }
 .few-enough { background: var(--calm); }
+
+@media (max-width: 359px) {
+  .tally div { display: grid; align-content: space-between; }
+  dt { white-space: normal; }
+}
