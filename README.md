@@ -13,6 +13,18 @@ one has been tried only in Chromium.
     stet prove
     stet release        # writes the site to site/dist
 
+## Questions for the owner
+
+- **Should a latecomer know who gave up before they arrived?** They do now, so it counts 1 against
+  and can get an arrow, though the handbook says "someone they've seen give up". On day 68, announce
+  first, and Miss Wren counts PC Dobbs. To stop that would give a few addresses new towns.
+- **Should the doors wait for a wave to finish?** They open on the stroke of noon, so someone whose
+  scales say "not enough to queue" can still count. On day 4241, announce and then follow the hints:
+  it's a run by one person who is about to leave. A wait would need a limit, since some waves go
+  round and round.
+- **Should a morning be kept?** A reload, Back, or a press on "No. 1234" in the masthead ends it
+  without asking, and the last of those deals another town.
+
 ## How to play
 
 Watch the queue form, and notice who looks at whom. Then pick someone, in the picture or from the
@@ -34,6 +46,10 @@ The brief leaves a few things open, and this is how they're read here.
 - A person's **evidence** is their own scrap, and whatever the clerk has said to them.
 - An **influence** is something that was on the scales, on the side that won. Someone whose own scrap
   would have brought them anyway is blamed on nobody.
+- The **news** names someone only for their latest move, and the paper's **peak** is the highest count
+  at the end of a minute.
+- When the clock stops by itself, no turn can be spent for half a second, so that a **late press** on
+  Skip ahead costs nothing.
 - A morning is a **fair puzzle** if waiting loses, the announcement alone loses on whichever turn it's
   made, following the hints wins, and two stars are possible with hindsight. Whoever follows the hints
   also says the most calming thing that they can in each conversation.
@@ -54,6 +70,7 @@ These hold for any town and any way of playing it.
 | The queue holds just those whose last move was to join it, each once, in the order in which they last joined. From one minute to the next nobody is overtaken. | `Queue`, `Square`, `Square.pass_minute` | Where they stand in the picture is tested. |
 | The diagram's layout has an arrow for each word or move that was among the grounds of a decision to join or leave and weighed the way that it went, and for nothing else. A move came first, and was by someone in sight who hadn't gone back on it. Someone who would have come anyway gets no arrows. | `influences`, `Chart.new` | It says which arrows there are. Their routes and their drawing are tested. |
 | The reasons that are listed for someone's scales add up to the balance that they go by. | `reasons` | Their labels are tested. |
+| Whoever the news says has joined is in the queue, and whoever it says has left isn't. | `movers` | Its sentences, and that it leaves nobody out, are tested on examples. |
 | The clerk gets no more turns than the morning has, and the clock waits for each. Meeting someone takes a turn, and only a fact from someone who knew can be passed on. | `Morning` | The page's timer is tested. |
 | The outcome is calm just when only passengers are queuing, and a run just when the others are more than the till can pay. | `Morning.outcome` | The stars and the headline that it earns are tested. |
 | The hints use no secrets. Two mornings get the same hint if they have the same notes, queue, people in the square, turns left and count of those who want their money. There's a note on just those who have been met, and of others' scraps it names only a fright's witness and a fellow passenger. | `hints_use_no_secrets`, `note_on` | That a hint is any good is tested. |
@@ -80,11 +97,14 @@ On generated mornings, with every kind of turn:
 - That every move gets at least one arrow, unless the person would have come anyway, and that no arrow
   is repeated.
 - That each arrow is routed from its cause to its move, clear of bystanders.
+- That a click on someone's figure, name or caption picks them, in the square and in the diagram.
 - That a hint can be taken and says what's so, and that the paper's figures match a plain count.
 
 On examples:
 
 - That the weights are those in the handbook, and that each weekday keeps its best stars.
+- That the page fits a window 320 pixels wide, that the paper's buttons start a morning at the top of
+  the page, and that a late press spends nothing.
 - All that's drawn and printed. Page tests play Monday, and read back the queue, the scales, the paper
   and some pixels of both canvases, against answers that were worked out by hand. On Friday they look
   for every line, arrowhead and face of both diagrams. No test reads the lettering on a canvas.
