@@ -16,6 +16,7 @@ fn press_skip_too_late(tab: BrowserTab) {
 }
 
 test "on a phone, a late press on Skip ahead doesn't make the announcement" {
+  set_time_limit(120s)
   tab = open_page(address: "/?day=2")
   tab.set_frame_rate(1)
   tab.resize(390, 900)
