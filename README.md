@@ -13,49 +13,56 @@ one has been tried only in Chromium.
     stet prove
     stet release        # writes the site to site/dist
 
-## Questions for the owner
-
-- **Should a latecomer know who gave up before they arrived?** They do now, so it counts 1 against
-  and can get an arrow, though the handbook says "someone they've seen give up". On day 68, announce
-  first, and Miss Wren counts PC Dobbs. To stop that would give a few addresses new towns.
-- **Should the doors wait for a wave to finish?** They open on the stroke of noon, so someone whose
-  scales say "not enough to queue" can still count. On day 4241, announce and then follow the hints:
-  it's a run by one person who is about to leave. A wait would need a limit, since some waves go
-  round and round.
-- **Should a morning be kept?** A reload, Back, or a press on "No. 1234" in the masthead ends it
-  without asking, and the last of those deals another town.
-
 ## How to play
 
 Watch the queue form, and notice who looks at whom. Then pick someone, in the picture or from the
 names below it, and have a word. You hear their scrap of evidence, see what weighs with them, and may
-pass on one thing that you've learned. The clock stops while you think. **Rules** has every weight,
-and the head cashier's hints are free.
+pass on one thing that you've learned, or else ask them to speak up for the bank. The clock stops
+while you think. **Rules** has every weight, and the head cashier's hints are free.
 
 You get one star if the till can pay everyone who still wants their money at noon, and two if nobody
 does. Monday teaches the game, and the week gets busier. **Any morning** deals a numbered town, whose
-address (`?day=1234`) gives a friend the same one. The browser keeps the week's stars, but a reload
-starts the morning over.
+address (`?day=1234`) gives a friend the same one. **Market day** deals one of 999 others
+(`?market=7`), where two stars take a respected neighbour. If you fall short of two, the paper says
+what would have done it. The browser keeps the week's stars, but a reload, or going to another
+morning, ends this one without asking.
 
 ## The rules that it keeps
 
 The brief leaves a few things open, and this is how they're read here.
 
 - Each person **can see** up to four others, who stay the same all morning. They see whether each is
-  in the queue or has given up on it.
+  in the queue, has given up on it or is speaking up. A latecomer counts whoever has given up, even
+  before they arrived.
+- Anyone who is outside the queue, and isn't already doing so, will **speak up** if asked. Their own
+  scales don't change. Whoever can see them counts their respect against queuing, once, in place of
+  any 1 for giving up. It lasts until the speaker joins the queue. If they leave again they have
+  merely given up, and can be asked again.
+- The doors open on the stroke of **noon**. Whoever is still standing there counts, even if a wave was
+  about to reach them.
 - A person's **evidence** is their own scrap, and whatever the clerk has said to them.
 - An **influence** is something that was on the scales, on the side that won. Someone whose own scrap
-  would have brought them anyway is blamed on nobody.
+  would have brought them anyway is blamed on nobody. An arrow from a speaker starts at the speaking
+  up, which has the time of asking, and not at their leaving.
 - The **news** names someone only for their latest move, and the paper's **peak** is the highest count
   at the end of a minute.
 - When the clock stops by itself, no turn can be spent for half a second, so that a **late press** on
   Skip ahead costs nothing.
 - A morning is a **fair puzzle** if waiting loses, the announcement alone loses on whichever turn it's
   made, following the hints wins, and two stars are possible with hindsight. Whoever follows the hints
-  also says the most calming thing that they can in each conversation.
+  also says the most calming thing that they can in each conversation, unless the hint is to ask
+  for someone to speak up. The head cashier gives that hint only on a market day.
+- A **market day** is a fair puzzle with 20 people, 7 turns and a till for 3. It has at least two
+  frights, and just one has no witness. When the clerk comes out everyone has arrived, at least ten
+  want their money, and at least three outside the queue have only a hunch. To explain the frights
+  that have witnesses, and then wait, is a run. Nothing gets two stars unless somebody speaks up.
+- **What would have done it** is a list of turns that get two stars, if any others are spent waiting.
+  It depends on the town alone. On a quarter to three quarters of market days, it has Aunt Maud
+  speak up.
 - An **address** keeps its town. A change to the dealer, the weights or the hints can break that, so
   make one only on purpose. Days 1436, 2786, 4038, 4121, 7596, 7826, 8065 and 8620 have been dealt
-  again once, because a late announcement won them.
+  again once, because a late announcement won them. A bad number gives Monday. An address that has a
+  `day` goes by it, even a bad one, whatever its `market` says.
 
 ### Proved
 
