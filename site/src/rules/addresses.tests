@@ -1,8 +1,11 @@
 // An address that was sent to a friend has to go on giving the same town.
 import crc { crc32 }
+import ../words/guidance { advice_line }
+import ./advice { advice_for }
 import ./days { last_day, setup_for }
 import ./evidence { Scrap }
-import ./morning { Setup }
+import ./morning { Morning, Setup }
+import ./plays { Turn, take_turn }
 
 fn scrap_name(scrap: Scrap) -> Text {
   match scrap {
@@ -57,4 +60,32 @@ test "every address gives the town that it has always given" {
     "9fdb1f6c", "39ede319", "4ff18230", "7fa45591", "293c54ce", "11bcd2c4", "49edd003", "7cd0d4c8",
     "924c6c7e", "cd83ca2a",
   ]
+}
+
+// Each hint that's given, and then each decision that was made.
+fn transcript(setup: Setup, first_turn: Turn) -> List<Text> {
+  var morning = Morning(setup), hints = List<Text>()
+  morning.pass_time()
+  for turn in 0..setup.turns {
+    hints.push(advice_line(advice_for(morning)))
+    take_turn(edit morning, if turn == 0 { first_turn } else { :take_hint })
+  }
+
+  hints + morning.square.record.map(decision => {
+    "{decision.minute} {decision.who().name} {decision.grounds.balance()}"
+  })
+}
+
+// The checksum was taken before anyone could speak up.
+test "if nobody speaks up, the first thousand days play and hint as they always have" {
+  set_time_limit(2m)
+  var checksum = u32(0)
+  for day in 1..=1000 {
+    setup = setup_for(day)
+    for first_turn in [Turn.take_hint, :announce, :visit(:maud)] {
+      checksum = crc32(checksum, transcript(setup, first_turn).join("\n"))
+    }
+  }
+
+  expect checksum.hex(8) == "e7b5a37c"
 }
