@@ -2,7 +2,7 @@
 // whom they weighed.
 import browser
 import ../rules/cast { Who }
-import ../rules/grounds { Step }
+import ../rules/grounds { SeenStep, Step }
 import ../rules/notebook { Note }
 import ../rules/record { Decision }
 import ../rules/square { Square }
@@ -39,7 +39,7 @@ pub fn Glances.draw(self, pen: Pen, crowd: Crowd) {
     decision = glance.decision
     placed(pen, Point {}, opacity: (lifetime - glance.age) * 1.5, () => {
       for seen in decision.grounds.sightings {
-        if seen.step == decision.step {
+        if decision.step is some(step) and (seen.step == :joined) == (step == :joined) {
           draw_sight_line(pen, crowd, decision.who(), seen.who, seen.step)
         }
       }
@@ -63,14 +63,14 @@ pub fn draw_field_of_view(pen: Pen, crowd: Crowd, note: Note) {
   }
 }
 
-table color_of(step: Step?) -> Str {
-  some(:joined) => red
-  some(:left)   => green
-  none          => blue
+table color_of(step: SeenStep?) -> Str {
+  some(:joined)                  => red
+  some(:left) or some(:spoke_up) => green
+  none                           => blue
 }
 
 // A dotted arc over the hats, from the watcher to a ring round the face that they're watching.
-fn draw_sight_line(pen: Pen, crowd: Crowd, watcher: Who, watched: Who, step: Step?) {
+fn draw_sight_line(pen: Pen, crowd: Crowd, watcher: Who, watched: Who, step: SeenStep?) {
   (eye, face) = (crowd.walkers[watcher].at + to_head, crowd.walkers[watched].at + to_head)
   top = (eye + face) * 0.5 + point(0.0, -50.0 - eye.distance_to(face) * 0.22)
   (from, to) = (eye.toward(top, 16.0), face.toward(top, 19.0))

@@ -2,21 +2,31 @@
 import ./cast { Who }
 import ./evidence { Scrap, Weight, Word }
 
-// The two things that anyone can be seen to have done.
+// The two moves that anyone can make.
 pub type Step = joined | left
 
-pub data Sighting { who: Who, step: Step }
+// The last thing that someone was seen to do.
+pub type SeenStep = joined | left | spoke_up
+
+pub table Step.as_seen(self) -> SeenStep {
+  :joined => :joined
+  :left   => :left
+}
+
+pub data Sighting { who: Who, step: SeenStep }
 
 pub data Grounds { who: Who, scrap: Scrap, heard: List<Word> = [], sightings: List<Sighting> = [] }
 
 // Someone in the queue counts for as much as they're respected. Someone who has given up on it
-// counts a little against.
+// counts a little against, and someone who speaks up for the bank counts all their respect against.
 pub fn Sighting.weight(self) -> Weight {
   claim if @step == :joined { result > 0 } else { result < 0 }
+  claim if @step == :spoke_up { result + @who.respect == 0 }
 
   match @step {
     :joined => @who.respect
     :left => -1
+    :spoke_up => -@who.respect
   }
 }
 

@@ -1,7 +1,7 @@
 // Who joined or left because of whom. The evening paper draws these and nothing else.
 import ./evidence { Word }
 import ./grounds { Sighting, Step }
-import ./record { Decision, last_move, last_step }
+import ./record { Decision, last_move, seen_step }
 import ./square { Square, is_sound }
 
 // A move is named by its place in the record, since one person may join more than once.
@@ -63,20 +63,21 @@ fn from_sightings(square: Square, move: Int, step: Step) -> List<Influence> {
 
   earlier = square.record[..move]
   grounds = square.record[move].grounds
-  prove is_sound(square.record[move], earlier, square.parts)
+  prove is_sound(square.record[move], earlier, square.speeches, square.parts)
   prove every seen in grounds.sightings {
-    square.parts[grounds.who].can_see.has(seen.who) and last_step(earlier, seen.who) == seen.step
+    square.parts[grounds.who].can_see.has(seen.who)
+      and seen_step(earlier, square.speeches, seen.who) == seen.step
   }
 
   prove every seen in grounds.sightings {
-    if seen.step == step {
+    if seen.step == step.as_seen() {
       last_move(earlier, seen.who) is some(at)
         and really_entered(Influence { cause: :move(at), move }, square, step)
     }
   }
 
   grounds.sightings.filter_map(seen => {
-    if seen.step != step { return none }
+    if seen.step != step.as_seen() { return none }
     Influence { cause: :move(try last_move(earlier, seen.who)), move }
   })
 }
@@ -96,7 +97,7 @@ spec fn really_entered(influence: Influence, square: Square, step: Step) -> Bool
     :move(seen) => {
       earlier = record[..influence.move].get(seen) else return false
       earlier.step == step
-        and grounds.sightings.has(Sighting { who: earlier.who(), step })
+        and grounds.sightings.has(Sighting { who: earlier.who(), step: step.as_seen() })
         and square.parts[grounds.who].can_see.has(earlier.who())
         and last_move(record[..influence.move], earlier.who()) == seen
     }
@@ -109,7 +110,9 @@ spec fn would_have_come_anyway(decision: Decision) -> Bool {
   calming = grounds.heard.filter(word => word.weight(grounds.who, grounds.scrap) < 0)
   words = calming.sum(word => Int(word.weight(grounds.who, grounds.scrap)))
   gave_up = grounds.sightings.count(seen => seen.step == :left)
-  decision.step == Step.joined and grounds.scrap.weight() + words - gave_up > 0
+  spoke_up =
+    grounds.sightings.sum(seen => if seen.step == :spoke_up { Int(seen.who.respect) } else { 0 })
+  decision.step == Step.joined and grounds.scrap.weight() + words - gave_up - spoke_up > 0
 }
 
 fn leans_to(step: Step, weight: Int) -> Bool {

@@ -13,7 +13,14 @@ pub type Turns = Int where 1 <= it <= noon / minutes_a_turn
 // `till` is how many depositors the bank can pay when its doors open at noon.
 pub data Setup { parts: Parts, turns: Turns, till: Size }
 
-pub type Deed = talk(who: Who, told: Fact?) | announce | wait
+pub type Deed = talk(who: Who, told: Fact?) | ask_to_speak_up(Who) | announce | wait
+
+pub fn Deed.person(self) -> Who? {
+  match self {
+    :talk(who, _) | :ask_to_speak_up(who) => who
+    :announce | :wait => none
+  }
+}
 
 // From worst to best.
 pub type Outcome = run | held | calm
@@ -42,6 +49,11 @@ pub type Morning {
       @square.has_heard(who, :fact(fact)) == @deeds.has(:talk(who, fact))
     }
   }
+  // Someone has spoken up just as often as the clerk spent a turn on asking them to.
+  claim every who: Who {
+    @square.speeches.count(speech => speech.who == who)
+      == @deeds.count(deed => deed == :ask_to_speak_up(who))
+  }
   // There's at most one announcement, and it was heard by just those who had arrived by then.
   claim @deeds.count(deed => deed == :announce) <= 1
   claim every who: Who {
@@ -52,8 +64,7 @@ pub type Morning {
   }
   // The clerk has met just those on whom a turn was spent, so nothing is learned for free.
   claim every who: Who {
-    @met.has(who)
-      == (@talking_to == who or @deeds.any(deed => deed is :talk(other, _) and other == who))
+    @met.has(who) == (@talking_to == who or @deeds.any(deed => deed.person() == who))
   }
   claim every who in @met { @square.is_present(who) }
   // Nothing that has been decided or done can be taken back, and the terms never change.
@@ -193,6 +204,25 @@ pub fn Morning.take_leave(edit self, told: Fact?) {
 
   @talking_to = none
   @deeds.push(:talk(who, told))
+}
+
+// Ends the conversation with a request, in place of a fact. Nobody ever refuses it.
+pub fn Morning.ask_to_speak_up(edit self) {
+  claim if old @talking_to is some(who)
+      and not old @square.queue.has(who)
+      and not old @square.is_speaking_up(who) {
+    @deeds == old @deeds + [Deed.ask_to_speak_up(who)]
+      and @talking_to is none
+      and @square.is_speaking_up(who)
+  } else {
+    identical(self, old self)
+  }
+
+  who = @talking_to else return
+  if not @square.can_speak_up(who) { return }
+  @square.speak_up(who)
+  @talking_to = none
+  @deeds.push(:ask_to_speak_up(who))
 }
 
 // It can be read once, and only those who are in the square hear it.

@@ -3,7 +3,9 @@ import ./cast { Who }
 import ./evidence { Scrap, Word }
 import ./grounds { Grounds, Sighting, Step }
 import ./queue { Queue, is_ahead, keeps_order }
-import ./record { Decision, continues, last_grounds, last_move, last_step, sightings }
+import ./record {
+  Decision, Speech, continues, last_grounds, last_move, last_step, ongoing_speech, sightings,
+}
 
 part proofs/square
 
@@ -20,10 +22,11 @@ pub type Square {
   pub readonly minute: Int = 0,
   pub readonly queue: Queue = Queue(),
   pub readonly record: List<Decision> = [],
+  pub readonly speeches: List<Speech> = [],
   heard: Heard = Map(),
 }
   // Every decision that has ever been made here kept the rules.
-  claim every at in 0..@record.size { is_sound(@record[at], @record[..at], @parts) }
+  claim every at in 0..@record.size { is_sound(@record[at], @record[..at], @speeches, @parts) }
   // Nobody has weighed a word that was said to someone else.
   claim every decision in @record {
     every word in decision.grounds.heard {
@@ -42,20 +45,32 @@ pub type Square {
   }
   // They stand in the order in which they last joined it.
   claim is_in_order_of_joining(@queue.people, @record)
+  // Each speech was begun outside the queue.
+  claim every speech in @speeches {
+    speech.after <= @record.size and last_step(@record[..speech.after], speech.who) != Step.joined
+  }
   // Nothing that happens rewrites the record, or changes anyone's scrap or whom they can see.
   claim every method {
-    continues(@record, old @record) and identical(@parts, old @parts)
+    continues(@record, old @record)
+      and (old @speeches).size <= @speeches.size
+      and @speeches[..(old @speeches).size] == old @speeches
+      and identical(@parts, old @parts)
   }
 
 // The rules for one decision, given those that came before it.
-pub spec fn is_sound(decision: Decision, earlier: [Decision], parts: Parts) -> Bool {
+pub spec fn is_sound(
+  decision: Decision,
+  earlier: [Decision],
+  speeches: [Speech],
+  parts: Parts,
+) -> Bool {
   grounds = decision.grounds
   part = parts.get(grounds.who) else return false
   was_queuing = last_step(earlier, grounds.who) == Step.joined
 
   is_here = part.arrives_at <= decision.minute
   is_own_evidence = grounds.scrap == part.scrap
-  is_what_they_saw = grounds.sightings == sightings(earlier, part.can_see)
+  is_what_they_saw = grounds.sightings == sightings(earlier, speeches, part.can_see)
   has_changed = last_grounds(earlier, grounds.who) != grounds
   follows = match decision.step {
     some(:joined) => grounds.favour_queuing() and not was_queuing
@@ -81,21 +96,34 @@ spec fn moved_before(record: [Decision], first: Who, second: Who) -> Bool {
 }
 
 // Their latest decision was made on the grounds that they have now.
-spec fn is_up_to_date(record: [Decision], who: Who, parts: Parts, heard: Heard) -> Bool {
+spec fn is_up_to_date(
+  record: [Decision],
+  speeches: [Speech],
+  who: Who,
+  parts: Parts,
+  heard: Heard,
+) -> Bool {
   part = parts.get(who) else return false
   grounds = last_grounds(record, who) else return false
   grounds.scrap == part.scrap
     and grounds.heard == (heard.get(who) else [])
-    and grounds.sightings == sightings(record, part.can_see)
+    and grounds.sightings == sightings(record, speeches, part.can_see)
 }
 
 // At some place in the record, from `from` on, they either decided or had nothing new to weigh.
-spec fn catches_up(record: [Decision], from: Size, who: Who, parts: Parts, heard: Heard) -> Bool {
+spec fn catches_up(
+  record: [Decision],
+  speeches: [Speech],
+  from: Size,
+  who: Who,
+  parts: Parts,
+  heard: Heard,
+) -> Bool {
   if record.size < from { return false }
-  if is_up_to_date(record, who, parts, heard) { return true }
+  if is_up_to_date(record, speeches, who, parts, heard) { return true }
   if record.size == from { return false }
   last = record.size - 1
-  record[last].grounds.who == who or catches_up(record[..last], from, who, parts, heard)
+  record[last].grounds.who == who or catches_up(record[..last], speeches, from, who, parts, heard)
 }
 
 // It's dated `minute`, and weighs all that has been said to that person.
@@ -127,11 +155,17 @@ pub fn Square.grounds_of(self, who: Who) -> Grounds {
     if @queue.has(other) { result.sightings.has(Sighting { who: other, step: :joined }) }
   }
 
+  // A speaker weighs with just those who can see them.
+  claim every other: Who {
+    result.sightings.has(Sighting { who: other, step: :spoke_up })
+      == (@parts[who].can_see.has(other) and @is_speaking_up(other))
+  }
+
   claim every word: Word { result.heard.has(word) == @has_heard(who, word) }
 
   part = @parts[who]
   heard = @heard.get(who) else []
-  Grounds { who, scrap: part.scrap, heard, sightings: sightings(@record, part.can_see) }
+  Grounds { who, scrap: part.scrap, heard, sightings: sightings(@record, @speeches, part.can_see) }
 }
 
 pub fn Square.has_heard(self, who: Who, word: Word) -> Bool {
@@ -152,12 +186,35 @@ pub fn Square.tell(edit self, who: Who, word: Word) {
   if not @has_heard(who, word) { @heard.get_or_insert(who, []).push(word) }
 }
 
+pub fn Square.is_speaking_up(self, who: Who) -> Bool {
+  // It ends when the speaker joins the queue.
+  claim if result { not @queue.has(who) }
+
+  ongoing_speech(@record, @speeches, who) is not none
+}
+
+pub fn Square.can_speak_up(self, who: Who) -> Bool {
+  not @queue.has(who) and not @is_speaking_up(who)
+}
+
+pub fn Square.speak_up(edit self, who: Who) {
+  require @can_speak_up(who)
+  claim every other: Who {
+    @is_speaking_up(other) == (other == who or old @is_speaking_up(other))
+  }
+
+  claim @speeches == old @speeches + [Speech { who, minute: @minute, after: @record.size }]
+  claim identical(self, Square { ..old self, speeches: @speeches })
+
+  @speeches.push(Speech { who, minute: @minute, after: @record.size })
+}
+
 // Whether `who` is here, and knows or sees something other than when they last decided.
 pub fn Square.has_news(self, who: Who) -> Bool {
   claim result
     == (@parts.get(who) is some(part)
       and part.arrives_at <= @minute
-      and not is_up_to_date(@record, who, @parts, @heard))
+      and not is_up_to_date(@record, @speeches, who, @parts, @heard))
 
   @is_present(who) and last_grounds(@record, who) != @grounds_of(who)
 }
@@ -167,7 +224,7 @@ pub fn Square.has_news(self, who: Who) -> Bool {
 pub fn Square.pass_minute(edit self) {
   claim keeps_order(old @queue.people, @queue.people)
   claim @minute == old @minute + 1
-  claim identical(@heard, old @heard)
+  claim identical(@heard, old @heard) and identical(@speeches, old @speeches)
   claim every at in (old @record).size..@record.size {
     is_current(@record[at], old @minute, @heard)
   }
@@ -175,7 +232,7 @@ pub fn Square.pass_minute(edit self) {
   // Everyone who is here thinks again, unless their grounds are those that they last decided on.
   claim every who, part in @parts {
     if part.arrives_at <= old @minute {
-      catches_up(@record, (old @record).size, who, @parts, @heard)
+      catches_up(@record, @speeches, (old @record).size, who, @parts, @heard)
     }
   }
 
@@ -195,25 +252,25 @@ pub fn Square.pass_minute(edit self) {
     }
 
     invariant every done in stirred[..at] {
-      catches_up(@record, (old @record).size, done, @parts, @heard)
+      catches_up(@record, @speeches, (old @record).size, done, @parts, @heard)
     }
 
     spec before = @record
     @reconsider(who)
-    prove catches_up(@record, (old @record).size, who, @parts, @heard)
+    prove catches_up(@record, @speeches, (old @record).size, who, @parts, @heard)
     prove every done in stirred[..at] {
-      catches_up(@record, (old @record).size, done, @parts, @heard)
+      catches_up(@record, @speeches, (old @record).size, done, @parts, @heard)
     } by {
-      stays_caught_up(before, @record, (old @record).size, done, @parts, @heard)
+      stays_caught_up(before, @record, @speeches, (old @record).size, done, @parts, @heard)
     }
   }
 
   prove every who, part in @parts {
     if part.arrives_at <= @minute and not stirred.has(who) {
-      catches_up(@record, (old @record).size, who, @parts, @heard)
+      catches_up(@record, @speeches, (old @record).size, who, @parts, @heard)
     }
   } by {
-    stays_caught_up(old @record, @record, (old @record).size, who, @parts, @heard)
+    stays_caught_up(old @record, @record, @speeches, (old @record).size, who, @parts, @heard)
   }
 
   @minute += 1

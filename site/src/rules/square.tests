@@ -113,3 +113,20 @@ test "in a quiet square, everyone stands where their evidence puts them" (
     }
   }
 }
+
+test "a speaker who queues and leaves again has merely given up, and can speak up anew" {
+  var square = small_square()
+  pass(edit square, 1)
+  square.speak_up(:maud)
+  pass(edit square, 1)
+  expect square.grounds_of(:crumb).balance() == -7
+
+  // Posy arrives, and the aunt follows her in.
+  pass(edit square, 3)
+  expect square.grounds_of(:crumb).balance() == 1 and not square.can_speak_up(:maud)
+  square.tell(:maud, :fact(:late_bus))
+  pass(edit square, 2)
+  expect square.grounds_of(:crumb).balance() == -4 and square.can_speak_up(:maud)
+  square.speak_up(:maud)
+  expect square.grounds_of(:crumb).balance() == -7 and square.has_news(:crumb)
+}

@@ -46,5 +46,6 @@ fn sighting_label(seen: Sighting) -> Text {
   match seen.step {
     :joined => "{seen.who.title} queuing"
     :left => "{seen.who.title} gave up"
+    :spoke_up => "{seen.who.title} speaking up"
   }
 }

@@ -31,17 +31,18 @@ proof fn stays_in_order(
 proof fn stays_caught_up(
   earlier: [Decision],
   record: [Decision],
+  speeches: [Speech],
   from: Size,
   who: Who,
   parts: Parts,
   heard: Heard,
 ) {
   require continues(record, earlier)
-  claim if catches_up(earlier, from, who, parts, heard) {
-    catches_up(record, from, who, parts, heard)
+  claim if catches_up(earlier, speeches, from, who, parts, heard) {
+    catches_up(record, speeches, from, who, parts, heard)
   }
 
   if record.size > earlier.size {
-    stays_caught_up(earlier, record[..record.size - 1], from, who, parts, heard)
+    stays_caught_up(earlier, record[..record.size - 1], speeches, from, who, parts, heard)
   }
 }

@@ -1,0 +1,99 @@
+// Speaking up, on mornings whose answers the owner has given.
+import ./cast { Who }
+import ./days { Day, setup_for }
+import ./evidence { Fact }
+import ./grounds { Sighting, Step }
+import ./morning { Morning }
+
+fn opening(day: Day) -> Morning {
+  var morning = Morning(setup_for(day))
+  morning.pass_time()
+  morning
+}
+
+fn talk(edit morning: Morning, who: Who, told: Fact? = none) {
+  morning.approach(who)
+  morning.take_leave(told)
+  morning.pass_time()
+}
+
+fn ask(edit morning: Morning, who: Who) {
+  morning.approach(who)
+  morning.ask_to_speak_up()
+  morning.pass_time()
+}
+
+fn wait_until_noon(edit morning: Morning) {
+  morning.wait_until_noon()
+  morning.pass_time()
+}
+
+// Each such move from the minute `since` onward, with the minute that the clock then showed.
+fn moves(morning: Morning, step: Step, since: Int) -> List<(Int, Who)> {
+  morning.square.record
+    .filter(decision => decision.step == step and decision.minute >= since)
+    .map(decision => (decision.seen_at(), decision.who()))
+}
+
+fn balance_on_moving(morning: Morning, who: Who) -> Int? {
+  record = morning.square.record
+  last = try record.last_where(decision => decision.who() == who and decision.step is not none)
+  last.grounds.balance()
+}
+
+test "on Tuesday the aunt's leaving doesn't move the Canon, but her speaking up does" {
+  var morning = opening(2)
+  talk(edit morning, :tom)
+  talk(edit morning, :maud, told: :late_bus)
+  expect moves(morning, :left, 40)[0] == (41, :maud)
+  expect morning.square.queue.has(:plum) and morning.square.grounds_of(:plum).balance() == 1
+
+  ask(edit morning, :maud)
+  expect moves(morning, :left, 45) == [(46, :plum)] and balance_on_moving(morning, :plum) == -2
+  wait_until_noon(edit morning)
+  expect morning.square.depositors().size == 3 and morning.outcome() == :run
+}
+
+test "on Thursday the Colonel's speaking up spreads in waves, and the rest keep their order" {
+  var morning = opening(4)
+  talk(edit morning, :posy)
+  talk(edit morning, :brace, told: :late_bus)
+  ask(edit morning, :brace)
+  expect moves(morning, :left, 40) == [
+    (41, :wren), (41, :thrale), (41, :figaro), (42, :dobbs), (42, :mistry), (43, :okafor),
+    (43, :grimes), (44, :haddock),
+  ]
+  expect morning.square.queue.people == [:posy, :tom, :maud, :crumb, :alfie, :gudgeon]
+}
+
+test "speaking up ends when the speaker joins the queue" {
+  var morning = opening(2)
+  talk(edit morning, :tom)
+  talk(edit morning, :thrale, told: :late_bus)
+  ask(edit morning, :thrale)
+  expect morning.square.is_speaking_up(:thrale) and morning.square.minute == 50
+
+  morning.announce()
+  morning.pass_time()
+  expect moves(morning, :joined, 50) == [(51, :thrale), (51, :wren)]
+  expect balance_on_moving(morning, :thrale) == 1 and not morning.square.is_speaking_up(:thrale)
+  expect morning.square.grounds_of(:wren).sightings.has(Sighting { who: :thrale, step: :joined })
+  wait_until_noon(edit morning)
+  expect morning.square.queue.people == [:tom, :tubb, :dobbs, :thrale, :wren]
+}
+
+test "a speaker whom nobody can see costs a turn, and makes nobody think again" {
+  var morning = opening(1)
+  decisions = morning.square.record.size
+  ask(edit morning, :alfie)
+  expect morning.square.is_speaking_up(:alfie) and morning.square.record.size == decisions
+  expect morning.square.grounds_of(:alfie).balance() == -2 and morning.turns_left() == 4
+}
+
+test "someone who is speaking up already, or is in the queue, can't be asked" {
+  var morning = opening(1)
+  ask(edit morning, :alfie)
+  who = each(Who.alfie, Who.posy)
+  ask(edit morning, who)
+  expect morning.talking_to == who and morning.deeds == [:ask_to_speak_up(:alfie)]
+}
