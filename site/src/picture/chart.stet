@@ -78,7 +78,7 @@ fn Graph.new(square: Square, step: Step) -> Graph {
   links = influences(square, step)
   var columns = Map<Cause, Int>()
   for link in links {
-    if link.cause is :word(_) { columns[link.cause] = 0 }
+    if link.cause is :word(_) | :speech(_) { columns[link.cause] = 0 }
   }
 
   for move, decision in square.record {

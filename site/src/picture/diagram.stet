@@ -1,8 +1,10 @@
 // Draws the paper's diagram. Every arrow comes from the Chart, and so from a real influence.
 import browser
-import ../rules/evidence { Scrap, Word }
-import ../rules/grounds { Step }
-import ../rules/record { Decision }
+import ../rules/cast { Who }
+import ../rules/evidence { Scrap, Weight, Word }
+import ../rules/grounds { Grounds, Step }
+import ../rules/record { Decision, Speech }
+import ../rules/square { Square }
 import ../words/lines { subject }
 import ../words/phrases { clock_time }
 import ../words/reasons { word_label }
@@ -17,7 +19,7 @@ const newsprint = "#f5eedb"
 const faint = 0.16
 
 // If a move is `chosen`, all that didn't lead to it fades.
-pub fn draw_diagram(pen: Pen, chart: Chart, record: [Decision], step: Step, chosen: Int?) {
+pub fn draw_diagram(pen: Pen, chart: Chart, square: Square, step: Step, chosen: Int?) {
   lit = chosen.map(move => chart.lineage(move)) else Set.of(chart.nodes.keys())
   color = if step == :joined { red } else { green }
   for arrow in chart.arrows {
@@ -25,29 +27,35 @@ pub fn draw_diagram(pen: Pen, chart: Chart, record: [Decision], step: Step, chos
     placed(
       pen,
       Point {},
-      () => draw_arrow(pen, arrow, thickness(arrow, record), color),
+      () => draw_arrow(pen, arrow, thickness(arrow, square), color),
       opacity: opacity,
     )
   }
 
   for node, at in chart.nodes {
     placed(pen, at, opacity: if lit.has(node) { 1.0 } else { 2.0 * faint }, () => match node {
-      :move(move) => draw_move(pen, record[move])
+      :move(move) => draw_move(pen, square.record[move])
+      :speech(speech) => draw_speech(pen, square.speeches[speech], square)
       :word(word) => draw_word(pen, word)
     })
   }
 }
 
 // The more it weighed, the thicker it is.
-fn thickness(arrow: Arrow, record: [Decision]) -> F64 {
-  grounds = record[arrow.influence.move].grounds
+fn thickness(arrow: Arrow, square: Square) -> F64 {
+  grounds = square.record[arrow.influence.move].grounds
   weight = match arrow.influence.cause {
     :word(word) => grounds.weight_of(word)
-    :move(move) => grounds.sightings.first_where(seen => seen.who == record[move].who())?.weight()
-      else panic("an influence was among the grounds")
+    :move(move) => weight_of_seeing(square.record[move].who(), grounds)
+    :speech(speech) => weight_of_seeing(square.speeches[speech].who, grounds)
   }
 
   0.7 + 1.1 * F64(min(weight.abs(), 5))
+}
+
+fn weight_of_seeing(who: Who, grounds: Grounds) -> Weight {
+  grounds.sightings.first_where(seen => seen.who == who)?.weight()
+    else panic("an influence was among the grounds")
 }
 
 // It runs level through each column, and only bends in the gaps between them.
@@ -79,6 +87,11 @@ fn motive(scrap: Scrap) -> Text? {
     :scare(rumour) => "saw {subject(rumour)}"
     :hunch(_) | :explanation(_) => none
   }
+}
+
+fn draw_speech(pen: Pen, speech: Speech, square: Square) {
+  draw_portrait(pen, look_of(speech.who), role_for(square.parts[speech.who].scrap).color)
+  draw_caption(pen, speech.who.title, "speaking up, {clock_time(speech.minute)}")
 }
 
 fn draw_word(pen: Pen, word: Word) {

@@ -1,3 +1,5 @@
+import ../rules/advice { have_a_word }
+import ../rules/days { setup_for }
 import ../rules/monday
 import ../rules/morning { Morning }
 
@@ -9,5 +11,16 @@ test "an arrow is as thick as its cause was heavy" {
 
   // The Colonel saw the Canon, who counts for three, and then the baker, who counts for one.
   into_colonel = arrows.filter(arrow => record[arrow.influence.move].who() == :brace)
-  expect into_colonel.map(arrow => thickness(arrow, record).to_fixed(1)) == ["4.0", "1.8"]
+  expect into_colonel.map(arrow => thickness(arrow, morning.square).to_fixed(1)) == ["4.0", "1.8"]
+}
+
+test "an arrow from a speaker is as thick as they are respected" {
+  var morning = Morning(setup_for(2))
+  morning.pass_time()
+  for who in [Who.tom, :maud] { have_a_word(edit morning, who) }
+  morning.approach(:maud)
+  morning.ask_to_speak_up()
+  morning.pass_time()
+  arrows = Chart(morning.square, :left).arrows.filter(arrow => arrow.influence.cause is :speech(_))
+  expect arrows.map(arrow => thickness(arrow, morning.square).to_fixed(1)) == ["5.1"]
 }

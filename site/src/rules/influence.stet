@@ -1,11 +1,12 @@
 // Who joined or left because of whom. The evening paper draws these and nothing else.
 import ./evidence { Word }
 import ./grounds { Sighting, Step }
-import ./record { Decision, last_move, seen_step }
+import ./record { Decision, last_move, lasts, ongoing_speech, seen_step }
 import ./square { Square, is_sound }
 
-// A move is named by its place in the record, since one person may join more than once.
-pub type Cause = move(Int) | word(Word)
+// A move is named by its place in the record, since one person may join more than once. A
+// speech is named likewise, by its place among the speeches.
+pub type Cause = move(Int) | word(Word) | speech(Int)
 
 pub data Influence { cause: Cause, move: Int }
 
@@ -32,6 +33,7 @@ pub fn influences(square: Square, step: Step) -> List<Influence> {
     if decision.step != step or is_on_own_account(decision) { continue }
     found.extend(from_words(square, move, step))
     found.extend(from_sightings(square, move, step))
+    if step == :left { found.extend(from_speeches(square, move)) }
   }
 
   found
@@ -82,8 +84,28 @@ fn from_sightings(square: Square, move: Int, step: Step) -> List<Influence> {
   })
 }
 
+fn from_speeches(square: Square, move: Int) -> List<Influence> {
+  require 0 <= move < square.record.size and square.record[move].step == Step.left
+  claim every influence: Influence {
+    result.has(influence)
+      == (influence.move == move
+        and influence.cause is :speech(_)
+        and really_entered(influence, square, :left))
+  }
+
+  earlier = square.record[..move]
+  grounds = square.record[move].grounds
+  prove is_sound(square.record[move], earlier, square.speeches, square.parts)
+
+  grounds.sightings.filter_map(seen => {
+    if seen.step != :spoke_up { return none }
+    Influence { cause: :speech(try ongoing_speech(earlier, square.speeches, seen.who)), move }
+  })
+}
+
 // The cause was among the grounds of the decision, and weighed the way that it went. If it was
-// someone's move, that person could be seen, and had made it first and not yet gone back on it.
+// someone's move or speech, that person could be seen, and had made it first and not yet gone back
+// on it.
 spec fn really_entered(influence: Influence, square: Square, step: Step) -> Bool {
   record = square.record
   decision = record.get(influence.move) else return false
@@ -100,6 +122,14 @@ spec fn really_entered(influence: Influence, square: Square, step: Step) -> Bool
         and grounds.sightings.has(Sighting { who: earlier.who(), step: step.as_seen() })
         and square.parts[grounds.who].can_see.has(earlier.who())
         and last_move(record[..influence.move], earlier.who()) == seen
+    }
+    :speech(at) => {
+      speech = square.speeches.get(at) else return false
+      step == :left
+        and grounds.sightings.has(Sighting { who: speech.who, step: :spoke_up })
+        and square.parts[grounds.who].can_see.has(speech.who)
+        and lasts(speech, record[..influence.move])
+        and ongoing_speech(record[..influence.move], square.speeches, speech.who) == at
     }
   }
 }

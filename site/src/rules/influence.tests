@@ -18,6 +18,7 @@ fn arrows(morning: Morning, step: Step) -> List<Text> {
   influences(morning.square, step).map(influence => {
     cause = match influence.cause {
       :move(seen) => record[seen].who().name
+      :speech(at) => "speech of {morning.square.speeches[at].who.name}"
       :word(:announcement) => "announcement"
       :word(:fact(_)) => "clerk"
     }
@@ -106,6 +107,10 @@ fn handbook_weight(word: Word, grounds: Grounds) -> Int {
 fn needed_nobody(grounds: Grounds) -> Bool {
   if grounds.scrap is not :scare(_) { return grounds.scrap == :ticket }
   var left_over = 4 - grounds.sightings.count(seen => seen.step == :left)
+  for seen in grounds.sightings {
+    if seen.step == :spoke_up { left_over -= seen.who.respect }
+  }
+
   for word in grounds.heard { left_over += min(handbook_weight(word, grounds), 0) }
   left_over > 0
 }
@@ -113,7 +118,13 @@ fn needed_nobody(grounds: Grounds) -> Bool {
 // Replays the record, with none of the code that's being checked.
 fn plainly_traced(square: Square, step: Step) -> List<Influence> {
   var traced = List<Influence>(), latest_moves = Map<Who, Int>()
+  var speaking = Map<Who, Int>(), begun = 0
   for move, decision in square.record {
+    while square.speeches.get(begun) is some(speech) and speech.minute <= decision.minute {
+      speaking[speech.who] = begun
+      begun += 1
+    }
+
     if decision.step is none { continue }
     grounds = decision.grounds
     if decision.step == step and not (step == :joined and needed_nobody(grounds)) {
@@ -125,10 +136,17 @@ fn plainly_traced(square: Square, step: Step) -> List<Influence> {
 
       for other in square.parts[grounds.who].can_see {
         seen = latest_moves.get(other) else continue
+        if speaking.has(other) { continue }
         if square.record[seen].step == step { traced.push(Influence { cause: :move(seen), move }) }
+      }
+
+      for other in square.parts[grounds.who].can_see {
+        speech = speaking.get(other) else continue
+        if step == :left { traced.push(Influence { cause: :speech(speech), move }) }
       }
     }
 
+    if decision.step == :joined { _ = speaking.swap_remove(grounds.who) }
     latest_moves[grounds.who] = move
   }
 

@@ -5,8 +5,8 @@ import ./days { Day, setup_for }
 import ./morning { Morning }
 
 // On a visit the clerk says the best thing. A chat picks someone who is here and something that
-// can be said to them, however unwise.
-pub type Turn = take_hint | visit(Who) | chat(person: u8, fact: u8) | announce | wait
+// can be said to them, however unwise. To enlist is to ask one of those who can speak up.
+pub type Turn = take_hint | visit(Who) | chat(person: u8, fact: u8) | enlist(person: u8) | announce | wait
 
 pub fn take_turn(edit morning: Morning, turn: Turn) {
   match turn {
@@ -18,6 +18,12 @@ pub fn take_turn(edit morning: Morning, turn: Turn) {
       morning.approach(who)
       facts = morning.facts().filter(known => morning.can_tell(who, known))
       morning.take_leave(facts.get(Int(fact) % (facts.size + 1)))
+    }
+    :enlist(person) => {
+      people = morning.square.present().filter(who => morning.square.can_speak_up(who))
+      if people.is_empty() { return }
+      morning.approach(people[Int(person) % people.size])
+      morning.ask_to_speak_up()
     }
     :announce => morning.announce()
     :wait => morning.wait()

@@ -1,9 +1,13 @@
 // Speaking up, on mornings whose answers the owner has given.
+import ../words/report { story }
 import ./cast { Who }
 import ./days { Day, setup_for }
 import ./evidence { Fact }
 import ./grounds { Sighting, Step }
+import ./influence { influences }
 import ./morning { Morning }
+import ./plays { Turn, played_until_noon }
+import ./square { Part }
 
 fn opening(day: Day) -> Morning {
   var morning = Morning(setup_for(day))
@@ -41,6 +45,24 @@ fn balance_on_moving(morning: Morning, who: Who) -> Int? {
   last.grounds.balance()
 }
 
+// Each arrow of leaving, as what it comes from and whom it points to.
+fn arrows(morning: Morning) -> List<(Text, Who)> {
+  (record, speeches) = (morning.square.record, morning.square.speeches)
+  influences(morning.square, :left).map(influence => {
+    cause = match influence.cause {
+      :move(seen) => "{record[seen].who().name} leaving"
+      :speech(at) => "{speeches[at].who.name} speaking at {speeches[at].minute}"
+      :word(_) => "clerk"
+    }
+
+    (cause, record[influence.move].who())
+  })
+}
+
+fn causes_of(morning: Morning, who: Who) -> List<Text> {
+  arrows(morning).filter(arrow => arrow.1 == who).map(arrow => arrow.0)
+}
+
 test "on Tuesday the aunt's leaving doesn't move the Canon, but her speaking up does" {
   var morning = opening(2)
   talk(edit morning, :tom)
@@ -52,6 +74,11 @@ test "on Tuesday the aunt's leaving doesn't move the Canon, but her speaking up 
   expect moves(morning, :left, 45) == [(46, :plum)] and balance_on_moving(morning, :plum) == -2
   wait_until_noon(edit morning)
   expect morning.square.depositors().size == 3 and morning.outcome() == :run
+  expect causes_of(morning, :plum) == ["maud speaking at 45"]
+  expect moves(morning, :left, 40).has((42, :okafor))
+  expect causes_of(morning, :okafor) == ["maud leaving"]
+  expect story(morning)[3]
+    .contains("Aunt Maud spoke up for the bank, which helped to move Canon Plum.")
 }
 
 test "on Thursday the Colonel's speaking up spreads in waves, and the rest keep their order" {
@@ -64,6 +91,9 @@ test "on Thursday the Colonel's speaking up spreads in waves, and the rest keep 
     (43, :grimes), (44, :haddock),
   ]
   expect morning.square.queue.people == [:posy, :tom, :maud, :crumb, :alfie, :gudgeon]
+  wait_until_noon(edit morning)
+  expect arrows(morning).filter(arrow => arrow.0 == "brace speaking at 40").map(arrow => arrow.1)
+    == [:wren, :thrale, :figaro, :okafor, :haddock]
 }
 
 test "speaking up ends when the speaker joins the queue" {
@@ -80,6 +110,8 @@ test "speaking up ends when the speaker joins the queue" {
   expect morning.square.grounds_of(:wren).sightings.has(Sighting { who: :thrale, step: :joined })
   wait_until_noon(edit morning)
   expect morning.square.queue.people == [:tom, :tubb, :dobbs, :thrale, :wren]
+  expect not arrows(morning).any(arrow => arrow.0.contains("speaking"))
+  expect story(morning)[3].contains("Miss Thrale spoke up for the bank, but it moved nobody.")
 }
 
 test "a speaker whom nobody can see costs a turn, and makes nobody think again" {
@@ -96,4 +128,37 @@ test "someone who is speaking up already, or is in the queue, can't be asked" {
   who = each(Who.alfie, Who.posy)
   ask(edit morning, who)
   expect morning.talking_to == who and morning.deeds == [:ask_to_speak_up(:alfie)]
+}
+
+test "a speaker who never queued gets an arrow, and the story names every speaker" {
+  var setup = setup_for(1)
+  setup.parts[:tubb].can_see = [:posy, :alfie]
+  setup.parts[:quill] = Part { scrap: :hunch(:nothing) }
+  var morning = Morning(setup)
+  morning.pass_time()
+  for who in [Who.quill, :alfie] { ask(edit morning, who) }
+  wait_until_noon(edit morning)
+  expect causes_of(morning, :tubb) == ["alfie speaking at 40"]
+  expect story(morning)[3].starts_with(
+    "The junior clerk had a word with Nurse Quill and Alfie. Nurse Quill spoke up for the bank, but it moved nobody. Alfie spoke up for the bank, which helped to move Mrs Tubb. When"
+  )
+}
+
+// Goes by the clerk's deeds and the clock, as the handbook tells it, and not by the speeches.
+test "everyone whom a person can see weighs as the handbook says" (day: Day, turns: List<Turn>) {
+  morning = played_until_noon(day, turns)
+  var counts_for = Map<Who, Int>(), turn = 0
+  for decision in morning.square.record {
+    while turn < morning.turns and 60 - 5 * (morning.turns - turn) <= decision.minute {
+      if morning.deeds[turn] is :ask_to_speak_up(who) { counts_for[who] = -who.respect }
+      turn += 1
+    }
+
+    who = decision.who()
+    expect decision.grounds.sightings.map(seen => (seen.who, Int(seen.weight())))
+      == morning.square.parts[who].can_see.filter_map(other => (other, try counts_for.get(other)))
+    if decision.step is some(step) {
+      counts_for[who] = if step == :joined { who.respect } else { -1 }
+    }
+  }
 }

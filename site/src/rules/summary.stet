@@ -30,6 +30,13 @@ pub fn copiers(square: Square) -> Set<Who> {
   Set.of(copied.map(decision => decision.who()))
 }
 
+// Everyone in whose leaving it weighed that `speaker` spoke up.
+pub fn swayed_by(square: Square, speaker: Who) -> List<Who> {
+  swayed = influences(square, :left)
+    .filter(influence => influence.cause is :speech(at) and square.speeches[at].who == speaker)
+  Set.of(swayed.map(influence => square.record[influence.move].who())).keys()
+}
+
 pub data Following { leader: Who, followers: List<Who> }
 
 // Whoever was directly copied by the most people. A tie goes to the more respected.

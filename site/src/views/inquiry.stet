@@ -57,7 +57,7 @@ view Findings(step: Step) {
             on.click={@chosen = if @chosen == move { none } else { move }}
           >
             "{clock_time(decision.seen_at())} " <b>{decision.who().title}</b>
-            " {because(@record, @links, move)}"
+            " {because(game.morning.square, @links, move)}"
           </button>
         </li>
       }
@@ -80,7 +80,7 @@ view Diagram(chart: Chart, step: Step, edit chosen: Int?) {
       await next_draw()
       canvas = document.element("canvas#diagram")
       pen = fitted_pen(canvas, chart.width, chart.height, sharpness: sharpness) else return
-      draw_diagram(pen, chart, game.morning.square.record, step, @chosen)
+      draw_diagram(pen, chart, game.morning.square, step, @chosen)
       await Window.wait_for(["resize"])
     }
   }

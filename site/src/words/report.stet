@@ -3,8 +3,8 @@ import ../rules/cast { Who }
 import ../rules/evidence { Rumour, Scrap }
 import ../rules/influence { Influence }
 import ../rules/morning { Morning, Outcome }
-import ../rules/record { Decision }
-import ../rules/summary { copiers, largest_following, peak }
+import ../rules/square { Square }
+import ../rules/summary { copiers, largest_following, peak, swayed_by }
 import ./lines { subject, truth }
 import ./phrases { clock_time, listed, names }
 
@@ -35,7 +35,7 @@ pub fn story(morning: Morning) -> List<Text> {
     opening(morning),
     frights(morning),
     copying(morning),
-    "{clerks_part(morning)} {verdict(morning)}",
+    "{clerks_part(morning)}{speaking_up(morning.square)} {verdict(morning)}",
   ]
 }
 
@@ -86,10 +86,29 @@ fn clerks_part(morning: Morning) -> Text {
     + "{hearers.size} hearers wonder why it needed saying."
 }
 
+// It has a sentence for each speaker, with a space before it.
+fn speaking_up(square: Square) -> Text {
+  Set.of(square.speeches.map(speech => speech.who))
+    .keys()
+    .map(speaker => {
+      swayed = swayed_by(square, speaker)
+      effect = if swayed.is_empty() {
+        "but it moved nobody"
+      } else {
+        "which helped to move {names(swayed)}"
+      }
+
+      " {speaker.title} spoke up for the bank, {effect}."
+    })
+    .join("")
+}
+
 // The diagram's arrows into one move, in words.
-pub fn because(record: [Decision], links: [Influence], move: Int) -> Text {
+pub fn because(square: Square, links: [Influence], move: Int) -> Text {
+  record = square.record
   causes = links.filter(link => link.move == move).map(link => match link.cause {
     :move(seen) => "{record[seen].who().title}"
+    :speech(at) => "{square.speeches[at].who.title} speaking up"
     :word(:announcement) => "the announcement"
     :word(:fact(:late_bus)) => "your word about the bus"
     :word(:fact(:explanation(rumour))) => "your word about {subject(rumour)}"
