@@ -146,7 +146,7 @@ test "a double click spends no more than a single one" {
 test "a morning can be played from the keyboard" {
   tab = step_outside()
   tab.press_in(name_button("Alfie"), "enter")
-  for key in ["tab", "tab", "enter", "tab", "enter"] { tab.press(key) }
+  for key in ["tab", "tab", "enter", "tab", "tab", "enter"] { tab.press(key) }
   expect tab.texts(css("blockquote")) == ["Good morning to you."] and tally(tab)[1] == "4"
 }
 

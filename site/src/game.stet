@@ -109,6 +109,12 @@ pub fn take_leave(told: Fact?) {
   @reply = speech.reply(@morning.square.grounds_of(who), told, @morning.square.queue.has(who))
 }
 
+pub fn ask_to_speak_up() {
+  @morning.ask_to_speak_up()
+  @acted_at = @morning.square.minute
+  @reply = speech.agreement
+}
+
 pub fn announce() {
   @morning.announce()
   @acted_at = @morning.square.minute

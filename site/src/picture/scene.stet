@@ -9,7 +9,7 @@ import ./figure { draw_figure }
 import ./glances { Glances, draw_field_of_view }
 import ./looks { Look, look_of }
 import ./market { Prop, draw_cobbles, draw_pigeons, draw_prop }
-import ./pen { Pen, box, cream, gold, lettering, oval, placed, shape, width_of }
+import ./pen { Pen, box, cream, gold, green, lettering, oval, placed, shape, width_of }
 import ./point { point }
 import ./street { draw_street }
 
@@ -90,6 +90,7 @@ fn Scene.draw_names(self, pen: Pen, morning: Morning) {
   for who, walker in @crowd.walkers {
     if @has_boarded(morning, who) { continue }
     placed(pen, walker.name_at(), () => draw_name(pen, who.title, known_role(morning, who).color))
+    if morning.square.is_speaking_up(who) { placed(pen, walker.at, () => draw_placard(pen)) }
   }
 
   placed(pen, @crowd.clerk.name_at(), () => draw_name(pen, "You", "white"))
@@ -99,6 +100,13 @@ fn draw_name(pen: Pen, name: Str, color: Str) {
   across = width_of(pen, name, 12.5) + 10.0
   box(pen, -across / 2.0, -9.0, across, 18.0, color, edge: 0.8, corner: 4.0)
   lettering(pen, name, 0.0, 0.5, 12.5)
+}
+
+// Whoever is speaking up holds one in front of them, where it hides none of their neighbours.
+fn draw_placard(pen: Pen) {
+  box(pen, -26.0, -42.0, 52.0, 28.0, green, corner: 3.0)
+  lettering(pen, "BANK IS", 0.0, -33.0, 10.5, color: cream)
+  lettering(pen, "SOUND", 0.0, -21.5, 10.5, color: cream)
 }
 
 fn Scene.draw_spotlight(self, pen: Pen, who: Who, color: Str) {

@@ -5,7 +5,7 @@ hgroup { flex: 1; display: block; }
 h2 { font-size: 1.4rem; line-height: 1.2; letter-spacing: 0; }
 hgroup p { margin: 0; font-size: 0.9rem; }
 
-.role {
+.role, .speaking {
   display: inline-block;
   margin-top: 3px;
   padding: 0 7px;
@@ -13,7 +13,11 @@ hgroup p { margin: 0; font-size: 0.9rem; }
   border-radius: 4px;
   color: var(--ink);
   font-size: 0.82rem;
+  vertical-align: top;
 }
+
+.role { margin-right: 4px; }
+.speaking { display: inline-flex; align-items: center; gap: 3px; background: var(--calm); color: white; }
 
 blockquote {
   position: relative;

@@ -7,11 +7,10 @@ import ../picture/looks { look_of }
 import ../picture/pen { fitted_pen, placed }
 import ../picture/point { point }
 import ../rules/cast { Who }
-import ../rules/evidence { Fact }
 import ../rules/notebook { Note, note_on }
 import ../words/phrases { names }
 import ../words/roles { known_role }
-import ../words/speech { fact_line, scrap_line, testimony }
+import ../words/speech { fact_line, request, scrap_line, testimony }
 import ./scales { Scales }
 
 pub view Card(who: Who) {
@@ -56,6 +55,9 @@ view Heading(who: Who) {
       <h2>{who.title}</h2>
       <p>"{who.trade} · counts for {who.respect}"</p>
       <p class="role" style.background-color={@role.color}>{@role.label}</p>
+      if game.morning.square.is_speaking_up(who) {
+        <p class="speaking"><Icon name={icons.message_circle}/>"Speaking up"</p>
+      }
     </hgroup>
     if game.morning.talking_to is none {
       <button class="ghost icon" aria-label="Put the card away" on.click={game.choose(none)}>
@@ -92,18 +94,21 @@ view Notes(note: Note, is_talking: Bool) {
 }
 
 view Replies(who: Who) {
-  fn say(told: Fact?, event: PointerEvent) {
+  fn say(event: PointerEvent, end_conversation: fn()) {
     // These buttons appear under the pointer, so a double click on "Have a word" would press one.
     if event.click_count > 1 { return }
-    game.take_leave(told)
+    end_conversation()
     Window.focus("card")
   }
 
   <div class="replies" role="group" aria-label="What you say">
     for i, fact in game.morning.facts() key i {
       if not game.morning.can_tell(who, fact) { continue }
-      <button on.click={say(fact, event)}>"“{fact_line(fact)}”"</button>
+      <button on.click={say(event, () => game.take_leave(fact))}>"“{fact_line(fact)}”"</button>
     }
-    <button on.click={say(none, event)}>"“Good morning, then.”"</button>
+    if game.morning.square.can_speak_up(who) {
+      <button on.click={say(event, () => game.ask_to_speak_up())}>"“{request}”"</button>
+    }
+    <button on.click={say(event, () => game.take_leave(none))}>"“Good morning, then.”"</button>
   </div>
 }

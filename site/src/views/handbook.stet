@@ -17,8 +17,8 @@ pub view Handbook(on.close) {
     <h3>"How people decide"</h3>
     <p>
       "Everyone has one scrap of evidence, and can see a few other people. Someone they see in the "
-      "queue counts for 1 to 4, by how respected they are, and someone they've seen give up counts "
-      "1 against. They queue if it all adds up to more than nothing, and think again only when some "
+      "queue counts for 1 to 4, by how respected they are, and one who was seen to give up counts "
+      "1 against, even with a latecomer. They queue if it all adds up to more than nothing, and think again only when some "
       "of it changes."
     </p>
     <dl>
@@ -38,11 +38,20 @@ pub view Handbook(on.close) {
         " counts 7 against, with whoever had that fright. With anyone else it counts 1 for, since you've just spread the rumour."
       </li>
       <li>
+        <b>"Speaking up"</b>
+        " is what you can ask of anyone outside the queue, instead of passing something on. They "
+        "always agree, and their own scales don't change. Whoever can see them counts their respect, "
+        "1 to 4, against queuing, in place of any 1 for giving up. It lasts until they join the queue."
+      </li>
+      <li>
         <b>"The announcement"</b>
         " takes a turn, and reaches the whole square. It counts 1 against with the trusting, and 1 for with the wary."
       </li>
     </ul>
-    <p>"You get one star if the till holds at noon, and two if nobody wants a penny."</p>
+    <p>
+      "You get one star if the till holds at noon, and two if nobody wants a penny. The doors open on "
+      "the stroke of noon. A wave takes minutes to spread, and whoever is still standing there counts."
+    </p>
     <footer><button class="primary" on.click={on.close()}>"Back to the square"</button></footer>
   </dialog.Dialog>
 }

@@ -13,6 +13,10 @@ test "the handbook gives the weights that people really go by" with test_tabs {
   queuers = Who.all.map(who => Int(Sighting { who, step: :joined }.weight())).sorted()
   expect handbook.contains("a hunch ({signed(hunches[hunches.size - 1])} to {signed(hunches[0])})")
   expect handbook.contains("the queue counts for {queuers[0]} to {queuers[queuers.size - 1]},")
+  speakers = Who.all.map(who => -Int(Sighting { who, step: :spoke_up }.weight())).sorted()
+  expect handbook.contains(
+    "respect, {speakers[0]} to {speakers[speakers.size - 1]}, against queuing"
+  )
   for who in Who.all {
     expect handbook.contains("give up counts {-Sighting { who, step: :left }.weight()} against")
     announcement = Word.announcement.weight(who, :hunch(:nothing))
@@ -34,4 +38,13 @@ test "the handbook gives the weights that people really go by" with test_tabs {
       )
     }
   }
+}
+
+test "the handbook warns that noon doesn't wait for a wave" with test_tabs {
+  tab = open_page()
+  tab.click("Rules")
+  expect tab.has_text(
+    css("dialog"),
+    "A wave takes minutes to spread, and whoever is still standing there counts.",
+  )
 }

@@ -19,6 +19,8 @@ ol, ul { display: flex; flex-wrap: wrap; gap: 5px; padding: 0; list-style: none;
 li { margin: 0; }
 .name { padding: 3px 8px; border-radius: 4px; color: var(--ink); font-size: 0.88rem; }
 
+.speaking { margin-left: 5px; padding: 1px 3px; border-radius: 4px; background: var(--calm); color: white; }
+
 .name[aria-pressed="true"], .name:focus-visible {
   outline: 3px solid var(--gold);
   outline-offset: 1px;

@@ -1,4 +1,5 @@
 // Everyone in the square, as buttons. It's the picture for those who can't use the picture.
+import icons { Icon }
 import ../game
 import ../rules/cast { Who }
 import ../words/roles { known_role }
@@ -22,12 +23,13 @@ pub view Roster() {
 
 view Name(who: Who) {
   live role = known_role(game.morning, who)
+  live is_speaking_up = game.morning.square.is_speaking_up(who)
 
   <li>
     <button
       class="plain name"
       style.background-color={@role.color}
-      aria-description={@role.label}
+      aria-description="{@role.label}{if @is_speaking_up { ", speaking up" } else { "" }}"
       aria-pressed={game.chosen == who}
       disabled={game.morning.talking_to is some(other) and other != who}
       on.click={
@@ -36,6 +38,9 @@ view Name(who: Who) {
       }
     >
       {who.title}
+      if @is_speaking_up {
+        <span class="speaking" title="Speaking up"><Icon name={icons.message_circle}/></span>
+      }
     </button>
   </li>
 }

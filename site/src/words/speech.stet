@@ -22,6 +22,9 @@ pub fn fact_line(fact: Fact) -> Text {
   }
 }
 
+pub const request = "Would you speak up for the bank?"
+pub const agreement = "With pleasure. It has never lost a penny of mine, and I shall say so."
+
 pub fn testimony(note: Note) -> Text {
   grounds = note.grounds
   var said = "{greeting(grounds.who)} {scrap_line(grounds.scrap)}"
