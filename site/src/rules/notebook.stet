@@ -5,7 +5,8 @@ import ./grounds { Grounds }
 import ./morning { Morning }
 
 // `grounds` is kept up to date, since the clerk can see the same people as they can. `lead` is
-// whoever can explain the scare that they had, and `companions` are those who want the same bus.
+// whoever can explain the scare that they had, if anyone can, and `companions` are those who want
+// the same bus.
 pub data Note { grounds: Grounds, can_see: List<Who>, lead: Who?, companions: List<Who> = [] }
 
 pub fn note_on(morning: Morning, who: Who) -> Note? {
@@ -22,8 +23,11 @@ pub fn note_on(morning: Morning, who: Who) -> Note? {
   }
 }
 
+// They had a fright that nobody in the square can explain.
+pub fn Note.has_no_witness(self) -> Bool { @grounds.scrap is :scare(_) and @lead is none }
+
 // A note is about one person. All that it gives away of others' scraps is who can explain that
-// person's fright, and who wants the same bus.
+// person's fright, if anyone can, and who wants the same bus.
 spec fn is_what_they_tell(note: Note, morning: Morning, who: Who) -> Bool {
   parts = morning.square.parts
   part = parts.get(who) else return false
@@ -33,6 +37,8 @@ spec fn is_what_they_tell(note: Note, morning: Morning, who: Who) -> Bool {
     and (every other in note.can_see { part.can_see.has(other) })
   is_their_witness = if note.lead is some(witness) {
     scrap is :scare(rumour) and parts.get(witness)?.scrap == Scrap.explanation(rumour)
+  } else if scrap is :scare(rumour) {
+    every _, other in parts { other.scrap != Scrap.explanation(rumour) }
   } else {
     true
   }

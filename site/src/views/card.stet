@@ -90,6 +90,7 @@ view Notes(note: Note, is_talking: Bool) {
     if note.grounds.who.is_wary and note.grounds.scrap != :ticket { " Distrusts announcements." }
     if not note.companions.is_empty() { " Is travelling with {names(note.companions)}." }
     if note.lead is some(witness) and not is_talking { " Says to ask {witness.title}." }
+    if note.has_no_witness() and not is_talking { " Says that nobody else here saw it." }
   </p>
 }
 

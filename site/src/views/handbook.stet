@@ -6,7 +6,7 @@ import ../words/roles { Role }
 table meaning(role: Role) -> Str {
   :stranger   => "You'll have to ask."
   :passenger  => "Stays whatever you say, costs the bank nothing, and can tell you about the bus."
-  :frightened => "Really saw something (+4), and can name someone who was there."
+  :frightened => "Really saw something (+4), and can name someone who was there, or says that nobody was."
   :witness    => "Knows what it really was (−6), and will tell you."
   :copier     => "Has only a hunch (0 to −3), and goes by other people."
 }

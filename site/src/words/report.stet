@@ -54,16 +54,19 @@ fn frights(morning: Morning) -> Text {
   Rumour.all
     .filter_map(rumour => {
       frightened = try holders_of(morning, :scare(rumour)).first()
-      witness = try holders_of(morning, :explanation(rumour)).first()
-      source = if morning.met.has(witness) {
-        "told the clerk"
-      } else {
-        "could have told anyone who asked"
-      }
-
-      "{frightened.title} took fright at {subject(rumour)}. {truth(rumour)}, as {witness.title} {source}."
+      "{frightened.title} took fright at {subject(rumour)}. {truth(rumour)}, {source(morning, rumour)}."
     })
     .join(" ")
+}
+
+fn source(morning: Morning, rumour: Rumour) -> Text {
+  witness = holders_of(morning, :explanation(rumour)).first()
+    else return "though nobody in the square could have said so"
+  if morning.met.has(witness) {
+    "as {witness.title} told the clerk"
+  } else {
+    "as {witness.title} could have told anyone who asked"
+  }
 }
 
 fn copying(morning: Morning) -> Text {

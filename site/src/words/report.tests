@@ -36,3 +36,12 @@ test "the story counts those whom the announcement alarmed, who don't include a 
   expect told[3].contains("made 5 of its 12 hearers")
   expect told[3].ends_with("the till paid Posy and Mrs Tubb.")
 }
+
+test "the story gives the truth of a fright that had no witness" {
+  var setup = monday.setup()
+  setup.parts[:alfie].scrap = :hunch(:nothing)
+  var morning = Morning(setup)
+  morning.pass_time()
+  expect story(morning)[1]
+    == "Posy took fright at the suitcase. The suitcase held the manager's bowls, though nobody in the square could have said so."
+}

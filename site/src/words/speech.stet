@@ -29,6 +29,7 @@ pub fn testimony(note: Note) -> Text {
   grounds = note.grounds
   var said = "{greeting(grounds.who)} {scrap_line(grounds.scrap)}"
   if note.lead is some(witness) { said.add(" Ask {witness.title}, who was there too.") }
+  if note.has_no_witness() { said.add(" Nobody else in this square was there to see it.") }
   if not note.companions.is_empty() { said.add(" It's the same with {names(note.companions)}.") }
 
   followed = in_the_queue(grounds)

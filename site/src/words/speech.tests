@@ -28,3 +28,14 @@ test "the reply says whether the word worked, and if not then why" {
     .ends_with("explain the sacks.")
   expect reply(told, :explanation(:sacks), true).starts_with("What's all this about the sacks?")
 }
+
+test "someone whose fright had no witness says so, and nobody else does" {
+  alone = "Nobody else in this square was there to see it."
+  (scrap, lead, says_so) = each<(Scrap, Who?, Bool)>(
+    (Scrap.scare(:tears), none, true),
+    (Scrap.scare(:tears), some(Who.tom), false),
+    (Scrap.explanation(:tears), none, false),
+  )
+  note = Note { grounds: Grounds { who: :alfie, scrap }, can_see: [], lead }
+  expect testimony(note).ends_with(alone) == says_so
+}
