@@ -2,7 +2,7 @@
 // morning that he can win is one that can be won without luck or a second try.
 import ./cast { Who }
 import ./evidence { Fact }
-import ./grounds { Grounds }
+import ./grounds { Grounds, Sighting }
 import ./morning { Morning }
 import ./notebook { Note, Notebook, note_on, notes }
 
@@ -12,13 +12,14 @@ pub type Advice =
   | ask_the_front(Who)
   | mention_bus_to(Who)
   | trace(who: Who, follower: Who)
+  | enlist(who: Who, follower: Who)
   | sound_out(Who)
   | wait
 
 pub fn Advice.person(self) -> Who? {
   match self {
     :explain_to(who) | :follow_lead(who) | :ask_the_front(who) => who
-    :mention_bus_to(who) | :trace(who, _) | :sound_out(who) => who
+    :mention_bus_to(who) | :trace(who, _) | :enlist(who, _) | :sound_out(who) => who
     :wait => none
   }
 }
@@ -32,6 +33,7 @@ pub proof fn hints_use_no_secrets(one: Morning, other: Morning) {
   require one.square.queue.people == other.square.queue.people
   require one.square.present() == other.square.present()
   require one.turns_left() == other.turns_left()
+  require one.is_market_day == other.is_market_day
   claim if advice_for(one) returns hint and advice_for(other) returns other_hint {
     is_same_count = one.square.depositors().size == other.square.depositors().size
     if is_same_count and identical(notes(one), notes(other)) { hint == other_hint }
@@ -41,6 +43,7 @@ pub proof fn hints_use_no_secrets(one: Morning, other: Morning) {
 fn advice_from(known: Notebook) -> Advice {
   queuers = known.notes.filter(note => known.queue.has(note.grounds.who))
   about_rumours(known, queuers)
+    else about_speakers(known, queuers)
     else about_the_bus(known, queuers)
     else about_strangers(known, queuers)
     else :wait
@@ -60,6 +63,31 @@ fn about_rumours(known: Notebook, queuers: [Note]) -> Advice? {
   }
 
   none
+}
+
+// It's only for market days, so that the other mornings keep their hints, and with them their
+// towns.
+fn about_speakers(known: Notebook, queuers: [Note]) -> Advice? {
+  if not known.is_market_day { return none }
+  pairs = queuers.flat_map(note => {
+    note.can_see
+      .filter(who => not known.queue.has(who) and would_be_moved_by(who, note.grounds, known))
+      .map(who => (who, note.grounds.who))
+  })
+
+  (speaker, follower) = try pairs.max_by(((who, _)) => who.respect)
+  Advice.enlist(speaker, follower)
+}
+
+// Whether `speaker` would tip these scales, either at once or with a word about the bus to follow.
+fn would_be_moved_by(speaker: Who, grounds: Grounds, known: Notebook) -> Bool {
+  speaking = Sighting { who: speaker, step: :spoke_up }
+  sightings = grounds.sightings.filter(seen => seen.who != speaker) + [speaking]
+  (before, after) = (grounds.balance(), Grounds { ..grounds, sightings }.balance())
+  has_time_for_bus =
+    known.turns_left >= 2 and known.facts().has(:late_bus) and would_calm(:late_bus, grounds)
+  bus = grounds.weight_of(:fact(:late_bus))
+  after <= 0 < before or (has_time_for_bus and after + bus <= 0 < before + bus)
 }
 
 fn about_the_bus(known: Notebook, queuers: [Note]) -> Advice? {
@@ -108,14 +136,22 @@ pub fn have_a_word(edit morning: Morning, who: Who) {
   morning.pass_time()
 }
 
+// Spends a turn as the head cashier would.
+pub fn follow_advice(edit morning: Morning) {
+  advice = advice_for(morning)
+  if advice is :enlist(who, _) {
+    morning.approach(who)
+    morning.ask_to_speak_up()
+  } else if advice.person() is some(who) {
+    have_a_word(edit morning, who)
+  } else {
+    morning.wait()
+  }
+
+  morning.pass_time()
+}
+
 pub fn follow_advice_until_noon(edit morning: Morning) {
   morning.pass_time()
-  while morning.is_clerk_free() {
-    if advice_for(morning).person() is some(who) {
-      have_a_word(edit morning, who)
-    } else {
-      morning.wait()
-      morning.pass_time()
-    }
-  }
+  while morning.is_clerk_free() { follow_advice(edit morning) }
 }

@@ -1,6 +1,7 @@
 import ./days { Day, setup_for }
 import ./monday
 import ./plays { Turn, take_turn }
+import ./square { Part }
 
 fn opening() -> Morning {
   var morning = Morning(monday.setup())
@@ -64,6 +65,47 @@ test "the best word is never one that spreads a rumour" {
   expect morning.can_tell(:maud, :explanation(:suitcase)) and best_word(morning, :maud) is none
 }
 
+// Monday, except that nobody can explain the suitcase, and Posy watches someone who never queues.
+fn opening_with_neighbour(neighbour: Who, is_market_day: Bool = true) -> Morning {
+  var setup = monday.setup()
+  setup.is_market_day = is_market_day
+  setup.parts[:alfie].scrap = :hunch(:flood)
+  setup.parts[:posy].can_see = [neighbour]
+  setup.parts[neighbour] = Part { scrap: :hunch(:cousin) }
+  var morning = Morning(setup)
+  morning.pass_time()
+  morning
+}
+
+test "on a market day, and on no other, the advice is to enlist someone who would tip the scales" {
+  is_market_day = each(true, false)
+  var morning = opening_with_neighbour(:okafor, is_market_day: is_market_day)
+  for who in [Who.wren, :posy] { have_a_word(edit morning, who) }
+  expect (advice_for(morning) == :enlist(:okafor, :posy)) == is_market_day
+  follow_advice(edit morning)
+  expect morning.square.queue.has(:posy) != is_market_day
+}
+
+test "a speaker who needs the bus as well is advised only if there's time for both" {
+  waits = each(1, 2)
+  var morning = opening_with_neighbour(:okafor)
+  for who in [Who.posy, :wren] { have_a_word(edit morning, who) }
+  for _ in 0..waits {
+    morning.wait()
+    morning.pass_time()
+  }
+
+  expect (advice_for(morning) == :enlist(:okafor, :posy)) == (waits == 1)
+  follow_advice_until_noon(edit morning)
+  expect morning.square.queue.has(:posy) == (waits == 2)
+}
+
+test "a speaker who counts for too little isn't advised" {
+  var morning = opening_with_neighbour(:gudgeon)
+  for who in [Who.wren, :posy] { have_a_word(edit morning, who) }
+  expect advice_for(morning) == :sound_out(:maud)
+}
+
 test "a hint can always be taken, and what it says is so" (day: Day, turns: List<Turn>) {
   var morning = Morning(setup_for(day))
   morning.pass_time()
@@ -80,6 +122,11 @@ test "a hint can always be taken, and what it says is so" (day: Day, turns: List
         expect not morning.met.has(who) and morning.scrap_of(who) is :explanation(_)
       :trace(who, follower) =>
         expect morning.met.has(follower) and square.parts[follower].can_see.has(who)
+      :enlist(who, follower) => expect morning.is_market_day
+        and square.can_speak_up(who)
+        and morning.met.has(follower)
+        and square.queue.has(follower)
+        and square.parts[follower].can_see.has(who)
       :ask_the_front(who) | :sound_out(who) =>
         expect square.queue.has(who) and not morning.met.has(who)
       :wait => {}

@@ -11,7 +11,7 @@ pub const minutes_a_turn = 5
 pub type Turns = Int where 1 <= it <= noon / minutes_a_turn
 
 // `till` is how many depositors the bank can pay when its doors open at noon.
-pub data Setup { parts: Parts, turns: Turns, till: Size }
+pub data Setup { parts: Parts, turns: Turns, till: Size, is_market_day: Bool = false }
 
 pub type Deed = talk(who: Who, told: Fact?) | ask_to_speak_up(Who) | announce | wait
 
@@ -29,6 +29,7 @@ pub type Morning {
   pub readonly square: Square,
   pub readonly turns: Turns,
   pub readonly till: Size,
+  pub readonly is_market_day: Bool,
   pub readonly deeds: List<Deed> = [],
   pub readonly met: List<Who> = [],
   pub readonly talking_to: Who? = none,
@@ -74,7 +75,7 @@ pub type Morning {
       and @deeds[..(old @deeds).size] == old @deeds
       and (every who in old @met { @met.has(who) })
       and identical(@square.parts, old @square.parts)
-      and (@turns, @till) == (old @turns, old @till)
+      and (@turns, @till, @is_market_day) == (old @turns, old @till, old @is_market_day)
   }
 
 spec fn has_source(fact: Fact, met: [Who], parts: Parts) -> Bool {
@@ -92,9 +93,9 @@ fn is_known(fact: Fact, met: [Who], parts: Parts) -> Bool {
 
 pub fn Morning.new(setup: Setup) -> Morning {
   claim identical(result.square.parts, setup.parts)
-    and (result.turns, result.till) == (setup.turns, setup.till)
+    and (result.turns, result.till, result.is_market_day) == (setup.turns, setup.till, setup.is_market_day)
 
-  Morning { square: Square(setup.parts), turns: setup.turns, till: setup.till }
+  Morning { square: Square(setup.parts), turns: setup.turns, till: setup.till, is_market_day: setup.is_market_day }
 }
 
 pub fn Morning.turns_left(self) -> Int { @turns - @deeds.size }

@@ -67,7 +67,7 @@ pub fn notes(morning: Morning) -> List<Note> {
 }
 
 // The notes, and what anyone can see from the bank's steps.
-pub data Notebook { notes: List<Note>, queue: List<Who>, present: List<Who>, turns_left: Int }
+pub data Notebook { notes: List<Note>, queue: List<Who>, present: List<Who>, turns_left: Int, is_market_day: Bool }
 
 pub fn Notebook.new(morning: Morning) -> Notebook {
   Notebook {
@@ -75,6 +75,7 @@ pub fn Notebook.new(morning: Morning) -> Notebook {
     queue: morning.square.queue.people,
     present: morning.square.present(),
     turns_left: morning.turns_left(),
+    is_market_day: morning.is_market_day,
   }
 }
 

@@ -1,5 +1,5 @@
 // Generated mornings, for the tests of whatever is read from one.
-import ./advice { advice_for, have_a_word }
+import ./advice { advice_for, follow_advice, have_a_word }
 import ./cast { Who }
 import ./days { Day, setup_for }
 import ./morning { Morning }
@@ -10,7 +10,7 @@ pub type Turn = take_hint | visit(Who) | chat(person: u8, fact: u8) | enlist(per
 
 pub fn take_turn(edit morning: Morning, turn: Turn) {
   match turn {
-    :take_hint => if advice_for(morning).person() is some(who) { have_a_word(edit morning, who) }
+    :take_hint => if advice_for(morning) != :wait { follow_advice(edit morning) }
     :visit(who) => have_a_word(edit morning, who)
     :chat(person, fact) => {
       people = morning.square.present()

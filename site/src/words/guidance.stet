@@ -15,6 +15,8 @@ pub fn advice_line(advice: Advice) -> Text {
     :sound_out(who) =>
       "Nobody joins because of the people behind them. Try {who.title}, near the front."
     :trace(who, follower) => "{follower.title} is watching {who.title}. Go upstream."
+    :enlist(who, follower) =>
+      "{follower.title} is watching {who.title}. Ask {who.title} to speak up for the bank."
     :mention_bus_to(who) => "{who.title} is wavering. A word about the bus would do it."
     :follow_lead(who) => "You were told to ask {who.title}. So ask."
     :explain_to(who) => "You know what {who.title} really saw. Go and explain."
