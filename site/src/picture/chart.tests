@@ -1,7 +1,7 @@
-import ../rules/days { Day }
+import ../rules/days { Address }
 import ../rules/plays { Turn, played_until_noon }
 
-fn played(day: Day, turns: [Turn]) -> Square { played_until_noon(day, turns).square }
+fn played(address: Address, turns: [Turn]) -> Square { played_until_noon(address, turns).square }
 
 fn names(square: Square, nodes: [Cause]) -> List<Str> {
   nodes
@@ -10,11 +10,11 @@ fn names(square: Square, nodes: [Cause]) -> List<Str> {
 }
 
 test "every arrow runs rightward from its cause to its move, and through nobody else" (
-  day: Day,
+  address: Address,
   turns: List<Turn>,
   step: Step,
 ) {
-  chart = Chart(played(day, turns), step)
+  chart = Chart(played(address, turns), step)
   for arrow in chart.arrows {
     route = arrow.route
     expect route.first() == chart.nodes[arrow.influence.cause]
@@ -30,11 +30,11 @@ test "every arrow runs rightward from its cause to its move, and through nobody 
 }
 
 test "each move has one place, inside the picture and clear of the others" (
-  day: Day,
+  address: Address,
   turns: List<Turn>,
   step: Step,
 ) {
-  square = played(day, turns)
+  square = played(address, turns)
   chart = Chart(square, step)
   expect names(square, chart.nodes.keys()).size
     == square.record.count(decision => decision.step == step)
@@ -46,18 +46,18 @@ test "each move has one place, inside the picture and clear of the others" (
 }
 
 test "a lineage goes back to the start, and leaves out the side branches" {
-  square = played(1, [])
+  square = played(:day(1), [])
   lark = square.record.find_where(decision => decision.who() == :lark and decision.step == :joined)
   lineage = Chart(square, :joined).lineage(lark else panic("Miss Lark joins on Monday"))
   expect names(square, lineage.keys()) == ["lark", "maud", "plum", "posy", "wren"]
 }
 
 test "a click on a face, or on either line of its caption, finds that move" (
-  day: Day,
+  address: Address,
   turns: List<Turn>,
   step: Step,
 ) {
-  chart = Chart(played(day, turns), step)
+  chart = Chart(played(address, turns), step)
   face = [point(0.0, -25.0), point(-25.0, 0.0), point(25.0, 0.0)]
   caption = [point(-44.0, 37.0), point(44.0, 37.0), point(-55.0, 51.0), point(0.0, 57.0)]
   for node, at in chart.nodes {

@@ -1,4 +1,4 @@
-import ../rules/days { Day }
+import ../rules/days { Address }
 import ../rules/monday
 import ../rules/plays { Turn, played_until_noon }
 
@@ -38,10 +38,10 @@ fn tag_of(who: Who, crowd: Crowd, morning: Morning) -> (Point, Point) {
 }
 
 test "a click on any part of someone, or of their name tag, finds them" (
-  day: Day,
+  address: Address,
   turns: List<Turn>,
 ) {
-  morning = played_until_noon(day, turns)
+  morning = played_until_noon(address, turns)
   var crowd = Crowd(morning)
   crowd.follow(morning, 10.0)
   for who, walker in crowd.walkers {

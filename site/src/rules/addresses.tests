@@ -2,7 +2,7 @@
 import crc { crc32 }
 import ../words/guidance { advice_line }
 import ./advice { advice_for }
-import ./days { last_day, setup_for }
+import ./days { last_day, last_market, setup_for, setup_for_market }
 import ./evidence { Scrap }
 import ./morning { Morning, Setup }
 import ./plays { Turn, take_turn }
@@ -60,6 +60,13 @@ test "every address gives the town that it has always given" {
     "9fdb1f6c", "39ede319", "4ff18230", "7fa45591", "293c54ce", "11bcd2c4", "49edd003", "7cd0d4c8",
     "924c6c7e", "cd83ca2a",
   ]
+}
+
+test "every market day has a town of its own, and it's the one that it has always had" {
+  set_time_limit(3m)
+  towns = List.filled_by(last_market, i => described(setup_for_market(i + 1)).join("\n"))
+  expect Set.of(towns).size == 999
+  expect crc32(0, towns.join("\n")).hex(8) == "3fcd6ece"
 }
 
 // Each hint that's given, and then each decision that was made.

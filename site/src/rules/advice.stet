@@ -136,19 +136,23 @@ pub fn have_a_word(edit morning: Morning, who: Who) {
   morning.pass_time()
 }
 
+pub fn enlist(edit morning: Morning, who: Who) {
+  morning.approach(who)
+  morning.ask_to_speak_up()
+  morning.pass_time()
+}
+
 // Spends a turn as the head cashier would.
 pub fn follow_advice(edit morning: Morning) {
   advice = advice_for(morning)
   if advice is :enlist(who, _) {
-    morning.approach(who)
-    morning.ask_to_speak_up()
+    enlist(edit morning, who)
   } else if advice.person() is some(who) {
     have_a_word(edit morning, who)
   } else {
     morning.wait()
+    morning.pass_time()
   }
-
-  morning.pass_time()
 }
 
 pub fn follow_advice_until_noon(edit morning: Morning) {

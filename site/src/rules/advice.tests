@@ -1,4 +1,4 @@
-import ./days { Day, setup_for }
+import ./days { Address, setup_at }
 import ./monday
 import ./plays { Turn, take_turn }
 import ./square { Part }
@@ -106,8 +106,8 @@ test "a speaker who counts for too little isn't advised" {
   expect advice_for(morning) == :sound_out(:maud)
 }
 
-test "a hint can always be taken, and what it says is so" (day: Day, turns: List<Turn>) {
-  var morning = Morning(setup_for(day))
+test "a hint can always be taken, and what it says is so" (address: Address, turns: List<Turn>) {
+  var morning = Morning(setup_at(address))
   morning.pass_time()
   for turn in turns {
     square = copy morning.square

@@ -1,14 +1,27 @@
 // The mornings that can be played. The first five are the working week, and they go on from there.
 import random
-import ./advice { follow_advice_until_noon, have_a_word }
-import ./deal { Recipe, deal }
+import ./advice { enlist, follow_advice_until_noon, have_a_word }
+import ./cast { Who }
+import ./deal { Recipe, deal, deal_market, onlooker_count }
 import ./monday
 import ./morning { Morning, Outcome, Setup }
+import ./square { Parts }
 
 pub const last_weekday = 5
 pub const last_day = 9999
+pub const last_market = 999
 
 pub type Day = Int where 1 <= it <= last_day
+pub type Market = Int where 1 <= it <= last_market
+
+pub type Address = day(Day) | market(Market)
+
+pub fn setup_at(address: Address) -> Setup {
+  match address {
+    :day(day) => setup_for(day)
+    :market(market) => setup_for_market(market)
+  }
+}
 
 table recipe_for(day: Day) -> Recipe {
   2    => Recipe { people: 14, rumours: 1, turns: 5, till: 2 }
@@ -25,6 +38,41 @@ pub fn setup_for(day: Day) -> Setup {
     setup = deal(recipe_for(day), edit rng)
     if is_harder_than_monday(setup) and is_good_puzzle(setup) { return setup }
   }
+}
+
+// The seeds go on from those of the days.
+pub fn setup_for_market(market: Market) -> Setup {
+  var rng = random.new(last_day + market)
+
+  // This is drawn once, or the deals that are kept would favour whoever is easier to deal.
+  neighbour = if rng.chance(0.5) {
+    Who.maud
+  } else {
+    rng.sample(Who.all.filter(who => who.respect is 2..=3), 1)[0]
+  }
+
+  loop {
+    setup = deal_market(neighbour, edit rng)
+    if is_good_market(setup) and is_good_puzzle(setup) { return setup }
+  }
+}
+
+// To stay out of the queue is no sign of being a witness, finding the witnesses isn't enough, and
+// the hints lead to a speaker.
+fn is_good_market(setup: Setup) -> Bool {
+  var opening = Morning(setup)
+  opening.pass_time()
+  outside = opening.square.present().filter(who => not opening.square.queue.has(who))
+  if outside.count(who => opening.scrap_of(who) is :hunch(_)) < onlooker_count { return false }
+
+  // With no more than two to explain, these are the only orders.
+  frights = witnessed_frights(setup.parts)
+  for order in [frights, frights.reversed()] {
+    if by_doing_nothing(after_explaining(copy opening, order)) != :run { return false }
+  }
+
+  follow_advice_until_noon(edit opening)
+  not opening.square.speeches.is_empty()
 }
 
 fn is_good_puzzle(setup: Setup) -> Bool {
@@ -77,17 +125,44 @@ fn by_advice(take morning: Morning) -> Outcome {
   morning.outcome()
 }
 
-// Plays as someone who has read the paper already: straight to each witness, and on to whoever had
-// the fright.
-fn with_hindsight(take morning: Morning) -> Outcome {
-  parts = copy morning.square.parts
-  for frightened, part in parts {
-    :scare(rumour) = part.scrap else continue
-    for witness, _ in parts.filter((_, other) => other.scrap == :explanation(rumour)) {
-      have_a_word(edit morning, witness)
-    }
+data Fright { witness: Who, frightened: Who }
 
-    have_a_word(edit morning, frightened)
+fn witnessed_frights(parts: Parts) -> List<Fright> {
+  parts.keys().filter_map(frightened => {
+    :scare(rumour) = parts[frightened].scrap else return none
+    witness = try parts.keys().first_where(who => parts[who].scrap == :explanation(rumour))
+    Fright { witness, frightened }
+  })
+}
+
+// Goes straight to each witness, and on to whoever had the fright.
+fn after_explaining(take morning: Morning, frights: [Fright]) -> Morning {
+  for fright in frights {
+    have_a_word(edit morning, fright.witness)
+    have_a_word(edit morning, fright.frightened)
+  }
+
+  morning
+}
+
+// Hears of the bus, gets whoever the `loner` watches out of the queue, and has them speak up.
+fn talk_round(edit morning: Morning, loner: Who) {
+  neighbour = morning.square.parts[loner].can_see[0]
+  have_a_word(edit morning, morning.square.queue.people[0])
+  if morning.square.queue.has(neighbour) { have_a_word(edit morning, neighbour) }
+  if morning.square.can_speak_up(neighbour) { enlist(edit morning, neighbour) }
+  if morning.square.queue.has(loner) { have_a_word(edit morning, loner) }
+}
+
+// Plays as someone who has read the paper already, and then goes by the hints.
+fn with_hindsight(opening: Morning) -> Outcome {
+  parts = opening.square.parts
+  frights = witnessed_frights(parts)
+  var morning = after_explaining(opening, frights)
+  for who, part in parts {
+    if part.scrap is :scare(_) and not frights.any(fright => fright.frightened == who) {
+      talk_round(edit morning, who)
+    }
   }
 
   by_advice(morning)

@@ -2,7 +2,7 @@
 // players here are kept apart from the dealer's own, so that a slip in those is noticed.
 import ./advice { advice_for, best_word }
 import ./cast { Who }
-import ./days { last_day, setup_for }
+import ./days { last_day, last_market, setup_for, setup_for_market }
 import ./evidence { Fact, Rumour, Scrap }
 import ./morning { Morning, Setup }
 import ./square { Parts }
@@ -36,9 +36,14 @@ fn after_silence(take morning: Morning, announces_on_turn: Int?) -> Int {
 
 fn after_hints(take morning: Morning) -> Int {
   for _ in 0..morning.turns_left() {
-    if advice_for(morning).person() is some(who) {
+    advice = advice_for(morning)
+    if advice.person() is some(who) {
       morning.approach(who)
-      morning.take_leave(best_word(morning, who))
+      if advice is :enlist(_, _) {
+        morning.ask_to_speak_up()
+      } else {
+        morning.take_leave(best_word(morning, who))
+      }
     } else {
       morning.wait()
     }
@@ -65,7 +70,7 @@ fn after_explanations(take morning: Morning) -> Int {
   after_hints(morning)
 }
 
-fn faults_of_town(parts: Parts) -> List<Text> {
+fn faults_of_town(parts: Parts, unwitnessed: [Rumour] = []) -> List<Text> {
   var faults = List<Text>()
   for who, part in parts {
     watched = part.can_see
@@ -79,7 +84,8 @@ fn faults_of_town(parts: Parts) -> List<Text> {
   // A note and the paper name only one of each.
   for rumour in Rumour.all {
     frightened = holders(parts, :scare(rumour)).size
-    if frightened > 1 or holders(parts, :explanation(rumour)).size != frightened {
+    witnesses = if unwitnessed.has(rumour) { 0 } else { frightened }
+    if frightened > 1 or holders(parts, :explanation(rumour)).size != witnesses {
       faults.push("{rumour.name} hasn't one fright and one witness")
     }
   }
@@ -98,7 +104,10 @@ fn faults_of_puzzle(setup: Setup) -> List<Text> {
   }
 
   if after_hints(morning) > setup.till { faults.push("the hints lose") }
-  if after_explanations(morning) > 0 { faults.push("hindsight doesn't earn two stars") }
+  if not setup.is_market_day and after_explanations(morning) > 0 {
+    faults.push("hindsight doesn't earn two stars")
+  }
+
   faults
 }
 
@@ -109,6 +118,53 @@ test "every morning is a fair puzzle, in a town where nobody sees more than four
     setup = setup_for(day)
     faults = faults_of_town(setup.parts) + faults_of_puzzle(setup)
     if faults.first() is some(fault) { unfair.push("{day}: {fault}") }
+  }
+
+  expect unfair == []
+}
+
+// How many want their money at noon, if the clerk explains these frights and then waits.
+fn after_only_explaining(take morning: Morning, rumours: [Rumour]) -> Int {
+  parts = copy morning.square.parts
+  for rumour in rumours {
+    talk(edit morning, holders(parts, :explanation(rumour))[0], none)
+    talk(edit morning, holders(parts, :scare(rumour))[0], :explanation(rumour))
+  }
+
+  after_silence(morning, none)
+}
+
+fn faults_of_market(setup: Setup) -> List<Text> {
+  (parts, morning) = (setup.parts, opening(setup))
+  frights = Rumour.all.filter(rumour => not holders(parts, :scare(rumour)).is_empty())
+  unwitnessed = frights.filter(rumour => holders(parts, :explanation(rumour)).is_empty())
+  witnessed = frights.filter(rumour => not unwitnessed.has(rumour))
+  (inside, outside) =
+    (morning.square.queue.people, parts.keys().filter(who => not morning.square.queue.has(who)))
+
+  var faults = faults_of_town(parts, unwitnessed: unwitnessed) + faults_of_puzzle(setup)
+  if (parts.size, setup.turns, setup.till) != (20, 7, 3) { faults.push("the terms are wrong") }
+  if frights.size < 2 or unwitnessed.size != 1 { faults.push("the frights are wrong") }
+  if witnessed.size > 2 {
+    faults.push("there are more orders of explaining than are tried here")
+  }
+
+  if parts.any((_, part) => part.arrives_at >= 25) { faults.push("someone is late") }
+  if inside.count(who => parts[who].scrap != :ticket) < 10 { faults.push("the queue is short") }
+  if outside.count(who => parts[who].scrap is :hunch(_)) < 3 { faults.push("too few look on") }
+  if [witnessed, witnessed.reversed()].any(order => after_only_explaining(morning, order) <= 3) {
+    faults.push("explaining is enough")
+  }
+
+  faults
+}
+
+test "every market day is a fair puzzle, and has all that a market day should" {
+  set_time_limit(3m)
+  var unfair = List<Text>()
+  for market in 1..=last_market {
+    faults = faults_of_market(setup_for_market(market))
+    if faults.first() is some(fault) { unfair.push("{market}: {fault}") }
   }
 
   expect unfair == []

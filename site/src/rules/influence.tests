@@ -1,6 +1,6 @@
 import ./advice { have_a_word }
 import ./cast { Who }
-import ./days { Day }
+import ./days { Address }
 import ./grounds { Grounds }
 import ./monday
 import ./morning { Morning, Setup }
@@ -154,20 +154,20 @@ fn plainly_traced(square: Square, step: Step) -> List<Influence> {
 }
 
 test "the influences are those that a plain replay finds, each once" (
-  day: Day,
+  address: Address,
   turns: List<Turn>,
   step: Step,
 ) {
-  square = played_until_noon(day, turns).square
+  square = played_until_noon(address, turns).square
   expect influences(square, step) == plainly_traced(square, step)
 }
 
 test "every move has a cause, unless it was on the person's own account" (
-  day: Day,
+  address: Address,
   turns: List<Turn>,
   step: Step,
 ) {
-  square = played_until_noon(day, turns).square
+  square = played_until_noon(address, turns).square
   traced = influences(square, step)
   for move, decision in square.record {
     if decision.step != step { continue }

@@ -93,9 +93,15 @@ fn is_known(fact: Fact, met: [Who], parts: Parts) -> Bool {
 
 pub fn Morning.new(setup: Setup) -> Morning {
   claim identical(result.square.parts, setup.parts)
-    and (result.turns, result.till, result.is_market_day) == (setup.turns, setup.till, setup.is_market_day)
+    and (result.turns, result.till, result.is_market_day)
+      == (setup.turns, setup.till, setup.is_market_day)
 
-  Morning { square: Square(setup.parts), turns: setup.turns, till: setup.till, is_market_day: setup.is_market_day }
+  Morning {
+    square: Square(setup.parts),
+    turns: setup.turns,
+    till: setup.till,
+    is_market_day: setup.is_market_day,
+  }
 }
 
 pub fn Morning.turns_left(self) -> Int { @turns - @deeds.size }

@@ -67,7 +67,13 @@ pub fn notes(morning: Morning) -> List<Note> {
 }
 
 // The notes, and what anyone can see from the bank's steps.
-pub data Notebook { notes: List<Note>, queue: List<Who>, present: List<Who>, turns_left: Int, is_market_day: Bool }
+pub data Notebook {
+  notes: List<Note>,
+  queue: List<Who>,
+  present: List<Who>,
+  turns_left: Int,
+  is_market_day: Bool,
+}
 
 pub fn Notebook.new(morning: Morning) -> Notebook {
   Notebook {

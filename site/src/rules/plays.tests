@@ -1,12 +1,18 @@
 // Generated mornings, for the tests of whatever is read from one.
 import ./advice { advice_for, follow_advice, have_a_word }
 import ./cast { Who }
-import ./days { Day, setup_for }
+import ./days { Address, setup_at }
 import ./morning { Morning }
 
 // On a visit the clerk says the best thing. A chat picks someone who is here and something that
 // can be said to them, however unwise. To enlist is to ask one of those who can speak up.
-pub type Turn = take_hint | visit(Who) | chat(person: u8, fact: u8) | enlist(person: u8) | announce | wait
+pub type Turn =
+  | take_hint
+  | visit(Who)
+  | chat(person: u8, fact: u8)
+  | enlist(person: u8)
+  | announce
+  | wait
 
 pub fn take_turn(edit morning: Morning, turn: Turn) {
   match turn {
@@ -32,8 +38,8 @@ pub fn take_turn(edit morning: Morning, turn: Turn) {
   morning.pass_time()
 }
 
-pub fn played_until_noon(day: Day, turns: [Turn]) -> Morning {
-  var morning = Morning(setup_for(day))
+pub fn played_until_noon(address: Address, turns: [Turn]) -> Morning {
+  var morning = Morning(setup_at(address))
   morning.pass_time()
   for turn in turns { take_turn(edit morning, turn) }
   morning.wait_until_noon()

@@ -1,7 +1,7 @@
 // Speaking up, on mornings whose answers the owner has given.
 import ../words/report { story }
 import ./cast { Who }
-import ./days { Day, setup_for }
+import ./days { Address, Day, setup_for }
 import ./evidence { Fact }
 import ./grounds { Sighting, Step }
 import ./influence { influences }
@@ -145,8 +145,11 @@ test "a speaker who never queued gets an arrow, and the story names every speake
 }
 
 // Goes by the clerk's deeds and the clock, as the handbook tells it, and not by the speeches.
-test "everyone whom a person can see weighs as the handbook says" (day: Day, turns: List<Turn>) {
-  morning = played_until_noon(day, turns)
+test "everyone whom a person can see weighs as the handbook says" (
+  address: Address,
+  turns: List<Turn>,
+) {
+  morning = played_until_noon(address, turns)
   var counts_for = Map<Who, Int>(), turn = 0
   for decision in morning.square.record {
     while turn < morning.turns and 60 - 5 * (morning.turns - turn) <= decision.minute {

@@ -1,10 +1,13 @@
-import ./days { Day }
+import ./days { Address }
 import ./evidence { Scrap, Word }
 import ./plays { Turn, played_until_noon }
 import ./square { Part }
 
-test "the paper's figures are those that a plain count gives" (day: Day, turns: List<Turn>) {
-  square = played_until_noon(day, turns).square
+test "the paper's figures are those that a plain count gives" (
+  address: Address,
+  turns: List<Turn>,
+) {
+  square = played_until_noon(address, turns).square
   var depositors = Set<Who>(), with_hunches = Set<Who>(), counts = List<Peak>()
   for decision in square.record {
     who = decision.grounds.who
@@ -30,8 +33,11 @@ fn followers_of(square: Square, leader: Who) -> Set<Who> {
   )
 }
 
-test "nobody was more copied than the person whom the paper names" (day: Day, turns: List<Turn>) {
-  square = played_until_noon(day, turns).square
+test "nobody was more copied than the person whom the paper names" (
+  address: Address,
+  turns: List<Turn>,
+) {
+  square = played_until_noon(address, turns).square
   named = largest_following(square) else panic("somebody is copied on every morning")
   expect Set.of(named.followers) == followers_of(square, named.leader)
   for other in square.present() {
@@ -41,7 +47,8 @@ test "nobody was more copied than the person whom the paper names" (day: Day, tu
 }
 
 test "one coming and another going in the same minute make no new peak" {
-  expect peak(played_until_noon(2994, [:announce]).square) == Peak { depositors: 13, minute: 26 }
+  expect peak(played_until_noon(:day(2994), [:announce]).square)
+    == Peak { depositors: 13, minute: 26 }
 }
 
 // In a dealt town people seldom come and go in the same minute, so these towns are drawn freely.
