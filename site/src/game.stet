@@ -3,7 +3,7 @@ import browser
 import router
 import ./progress
 import ./rules/cast { Who }
-import ./rules/days { Day, last_day, last_weekday, setup_for }
+import ./rules/days { Address, Day, Market, last_day, last_market, last_weekday, setup_at }
 import ./rules/evidence { Fact }
 import ./rules/morning { Morning }
 import ./sound
@@ -17,9 +17,11 @@ const quiet_minute = 130ms
 const reaction_time = 500ms
 
 // The address says which day it is, so that a morning can be sent to a friend.
-pub live day: Day = day_in(router.query("day") else "") else 1
+pub live address: Address = address_in(router.query("day"), router.query("market")) else :day(1)
 
-pub var morning = Morning(setup_for(@day))
+pub live setup = setup_at(@address)
+
+pub var morning = Morning(@setup)
 
 // This counts up whenever a morning starts, so that the picture and the clock start with it.
 pub var attempts = 0
@@ -38,10 +40,14 @@ pub var is_reading_paper = false
 // Whether the buttons that spend a turn can be pressed.
 pub live can_spend_turn = @morning.is_clerk_free() and not let_late_press_pass.running
 
-fn day_in(query: Str) -> Day? { Day.of(try query.to_int()) }
+// An address that has a day goes by it, even if it's a bad one.
+fn address_in(day: Text?, market: Text?) -> Address? {
+  if day is some(number) { return Address.day(try Day.of(try number.to_int())) }
+  Address.market(try Market.of(try (try market).to_int()))
+}
 
 task follow_address {
-  restart on @day
+  restart on @address
 
   start_again()
 }
@@ -50,7 +56,7 @@ task strike_noon {
   run while @morning.is_over()
 
   sound.chime_noon()
-  progress.record(@day, @morning.outcome())
+  if @address is :day(day) { progress.record(day, @morning.outcome()) }
 }
 
 task run_clock {
@@ -129,7 +135,7 @@ pub fn wait(is_until_noon: Bool) {
 pub fn read_paper() { @is_reading_paper = @morning.is_over() }
 
 pub fn start_again() {
-  @morning = Morning(setup_for(@day))
+  @morning = Morning(@setup)
   @attempts += 1
   @chosen = none
   @reply = none
@@ -144,9 +150,24 @@ pub fn go_to_any_morning() {
   router.push("?day={last_weekday + 1 + Random.below(last_day - last_weekday)}")
 }
 
+// It's never the one that's showing, since to go to the same address would do nothing.
+pub fn go_to_any_market() {
+  market = if @address is :market(showing) {
+    (showing + Random.below(last_market - 1)) % last_market + 1
+  } else {
+    1 + Random.below(last_market)
+  }
+
+  router.push("?market={market}")
+}
+
 pub fn go_to_next_morning() {
   // Back would start this morning again, scrolled to wherever it was left. Window.scroll would
   // come too late to prevent that.
   window.scroll_to(0, 0)
-  if @day < last_weekday { router.push("?day={@day + 1}") } else { go_to_any_morning() }
+  match @address {
+    :day(day) if day < last_weekday => router.push("?day={day + 1}")
+    :day(_) => go_to_any_morning()
+    :market(_) => go_to_any_market()
+  }
 }

@@ -3,7 +3,7 @@ import icons { Icon }
 import ../game
 import ../rules/advice { advice_for }
 import ../rules/morning { minutes_a_turn }
-import ../words/calendar { day_heading }
+import ../words/calendar { morning_heading }
 import ../words/guidance { advice_line, news }
 import ../words/report { verdict }
 import ../words/speech { fact_line }
@@ -32,7 +32,7 @@ view Briefing() {
   live till = game.morning.till
 
   <section class="notes">
-    <h2>{day_heading(game.day)}</h2>
+    <h2>{morning_heading(game.address)}</h2>
     <p>"The bus stop is outside the savings bank, and people are drawing conclusions."</p>
     <p>
       "You are the junior clerk. The doors open at noon, and the till can pay "
@@ -88,7 +88,7 @@ view Findings() {
 
 // The head cashier's advice costs nothing, but after Monday it has to be asked for.
 view Counsel() {
-  var is_asked = game.day == 1
+  var is_asked = game.address == :day(1)
   live advice = advice_for(game.morning)
 
   if @is_asked {

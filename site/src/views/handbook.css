@@ -9,6 +9,7 @@ dialog {
 h2 { font-size: 1.5rem; letter-spacing: 0; }
 h3 { margin: 12px 0 2px; font-size: 1.1rem; letter-spacing: 0; }
 p { margin: 0; color: inherit; }
+p + p { margin-top: 6px; }
 
 dl {
   display: grid;

@@ -49,6 +49,9 @@ pub view Handbook(on.close) {
       </li>
     </ul>
     <p>
+      "On a " <b>"market day"</b> ", one fright has no witness, and it takes a respected neighbour to calm it."
+    </p>
+    <p>
       "You get one star if the till holds at noon, and two if nobody wants a penny. The doors open on "
       "the stroke of noon. A wave takes minutes to spread, and whoever is still standing there counts."
     </p>

@@ -5,12 +5,14 @@ import ../progress
 import ../rules/days { Day, last_weekday }
 import ../rules/morning { Outcome }
 import ../sound
-import ../words/calendar { day_name }
+import ../words/calendar { day_name, morning_name }
 import ../words/report { headline }
 import ./handbook { Handbook }
 
 pub view Masthead() {
   var is_handbook_open = false
+  live number = if game.address is :day(day) and day > last_weekday { some(day) } else { none }
+  live is_market_day = game.address is :market(_)
 
   <header>
     <h1>"What Is Everyone Waiting For"</h1>
@@ -18,11 +20,19 @@ pub view Masthead() {
       for day in 1..=last_weekday { <Weekday day={day}/> }
       <button
         class="plain"
-        aria-current={if game.day > last_weekday { "page" }}
+        aria-current={if @number is not none { "page" }}
         on.click={game.go_to_any_morning()}
       >
         <Icon name={icons.dices}/>
-        if game.day > last_weekday { "No. {game.day}" } else { "Any morning" }
+        if @number is some(number) { "No. {number}" } else { "Any morning" }
+      </button>
+      <button
+        class="plain"
+        aria-current={if @is_market_day { "page" }}
+        on.click={game.go_to_any_market()}
+      >
+        <Icon name={icons.store}/>
+        if @is_market_day { {morning_name(game.address)} } else { "Market day" }
       </button>
       <button class="plain" on.click={@is_handbook_open = true}>
         <Icon name={icons.book_open}/>"Rules"
@@ -48,7 +58,7 @@ view Weekday(day: Day) {
     href="?day={day}"
     aria-label={day_name(day)}
     aria-description={@best.map(outcome => "Best so far: {headline(outcome)}")}
-    aria-current={if game.day == day { "page" }}
+    aria-current={if game.address == :day(day) { "page" }}
   >
     "{day_name(day).first_bytes(3)} " <small>{stars(@best)}</small>
   </a>

@@ -1,7 +1,7 @@
 // The evening paper.
 import ../game
 import ../rules/days { last_weekday }
-import ../words/calendar { day_name }
+import ../words/calendar { day_name, morning_name }
 import ../words/report { headline, story, subhead }
 import ./inquiry { Inquiry }
 
@@ -12,7 +12,7 @@ pub view Paper() {
     <header>
       <p class="title">"The Dithering Evening Echo"</p>
       <p class="dateline">
-        <span>{day_name(game.day)}</span><span>"Late edition"</span><span>"One penny"</span>
+        <span>{morning_name(game.address)}</span><span>"Late edition"</span><span>"One penny"</span>
       </p>
     </header>
     <hgroup>
@@ -31,7 +31,7 @@ pub view Paper() {
         "Try this morning again"
       </button>
       <button class.primary={@outcome != :run} on.click={game.go_to_next_morning()}>
-        if game.day < last_weekday { "On to {day_name(game.day + 1)}" } else { "Another morning" }
+        if game.address is :day(day) and day < last_weekday { "On to {day_name(day + 1)}" } else { "Another morning" }
       </button>
     </footer>
   </main>

@@ -1,0 +1,118 @@
+// Market days, on the page.
+import test_tabs { BrowserTab, css }
+import ../helpers { approach, open_page, queue, read_paper, step_outside, talk, tally }
+import ../rules/advice { advice_for, follow_advice }
+import ../rules/cast { Who }
+import ../rules/days { Market, setup_for_market }
+import ../rules/evidence { Rumour }
+import ../rules/morning { Morning }
+import ../words/lines { subject, truth }
+import ../words/speech { fact_line }
+
+with test_tabs
+
+fn opening(market: Market) -> Morning {
+  var morning = Morning(setup_for_market(market))
+  morning.pass_time()
+  morning
+}
+
+// The fright that had no witness, and whoever had it.
+fn lone_fright(morning: Morning) -> (Who, Rumour) {
+  parts = morning.square.parts
+  for who, part in parts {
+    :scare(rumour) = part.scrap else continue
+    if not parts.any((_, other) => other.scrap == :explanation(rumour)) { return (who, rumour) }
+  }
+
+  panic("a market day has one")
+}
+
+fn current_morning(tab: BrowserTab) -> List<Text> { tab.texts(css("nav [aria-current]")) }
+
+test "a market day keeps its town through a reload, and waiting is a run" {
+  set_time_limit(120s)
+  market = each(1, 500, 999)
+  town = opening(market).square.queue.people.map(who => "{who.title}")
+  tab = step_outside(address: "/?market={market}")
+  expect queue(tab) == town and current_morning(tab) == ["Market day No. {market}"]
+  tab.reload()
+  tab.click("Skip ahead")
+  expect queue(tab) == town and tab.count(css(".roster li")) == 20
+  expect tally(tab)[..2] == ["11.25", "7"] and tally(tab)[3] == "3"
+
+  read_paper(tab)
+  expect tab.texts(css(".paper h2")) == ["Run on the Savings Bank"]
+  expect tab.texts(css(".dateline span"))[0].equals_no_case_ascii("Market day No. {market}")
+  (who, rumour) = lone_fright(opening(market))
+  expect tab.has_text(
+    css(".story"),
+    "{who.title} took fright at {subject(rumour)}. {truth(rumour)}, though nobody in the square could have said so.",
+  )
+}
+
+test "following the hints on a market day has someone speak up, and gets a star" {
+  set_time_limit(3m)
+  market = each(1, 500, 999)
+  tab = step_outside(address: "/?market={market}")
+  var morning = opening(market)
+  while morning.turns_left() > 0 and advice_for(morning).person() is some(who) {
+    tab.click("Ask the head cashier for a hint")
+    expect tab.has_text(css(".counsel"), who.title)
+    is_request = tab.has_text(css(".counsel"), "Ask {who.title} to speak up for the bank.")
+    follow_advice(edit morning)
+    talk(tab, who.title, words: match morning.deeds.last() {
+      _ if is_request => "Would you speak up for the bank?"
+      some(:talk(_, some(fact))) => fact_line(fact)
+      _ => "Good morning, then."
+    })
+  }
+
+  if morning.turns_left() > 0 { read_paper(tab) } else { tab.click("Read the evening paper") }
+  expect tab.texts(css(".paper h2")) is ["Savings Bank Stands Firm"] | ["Bus Late"]
+  expect tab.has_text(css(".story"), "spoke up for the bank")
+}
+
+test "whoever had the fright with no witness says so, and their card remembers it" {
+  (who, _) = lone_fright(opening(1))
+  tab = step_outside(address: "/?market=1")
+  approach(tab, who.title)
+  expect tab.has_text(css("blockquote"), "Nobody else in this square was there to see it.")
+  tab.click("“Good morning, then.”")
+  expect tab.has_text(css(".sight"), "Says that nobody else here saw it.")
+}
+
+test "the masthead deals a market day, and so does Another morning after one" {
+  tab = open_page()
+  tab.click("Market day")
+  first = tab.address()
+  expect current_morning(tab) == [first.replace("/?market=", "Market day No. ")]
+  tab.click("Skip ahead")
+  read_paper(tab)
+  tab.click("Another morning")
+  expect tab.address() != first and tally(tab)[..2] == ["11.00", "7"]
+  expect current_morning(tab) == [tab.address().replace("/?market=", "Market day No. ")]
+}
+
+test "a bad number opens Monday, and an address with both goes by its day" {
+  set_time_limit(120s)
+  (query, day) = each(
+    ("market=0", "Monday"),
+    ("market=1000", "Monday"),
+    ("market=x", "Monday"),
+    ("day=3&market=7", "Wednesday"),
+    ("day=x&market=7", "Monday"),
+    ("market=7&day=", "Monday"),
+  )
+  tab = open_page(address: "/?{query}")
+  expect tab.attribute(css("nav [aria-current]"), "aria-label") == day
+  expect tab.is_visible(if day == "Monday" { "The bus is late" } else { "Two rumours, and no bus" })
+}
+
+test "going from a market day to the day of the same number starts afresh" {
+  tab = step_outside(address: "/?market=3")
+  tab.click("Wednesday")
+  expect tally(tab) == ["11.00", "6", "0", "3"]
+  tab.back()
+  expect tally(tab) == ["11.00", "7", "0", "3"]
+}
