@@ -29,10 +29,39 @@ pub fn talk(tab: BrowserTab, name: Str, words: Str = "Good morning, then.") {
 }
 
 pub fn read_paper(tab: BrowserTab) {
-  tab.click("Wait until noon")
-  tab.click("Skip ahead")
+  if tally(tab)[0] != "Noon" {
+    tab.click("Wait until noon")
+    tab.click("Skip ahead")
+  }
+
   tab.click("Read the evening paper")
   wait(1s)
+}
+
+// Opens "What would have done it", and returns its lines.
+pub fn read_lesson(tab: BrowserTab) -> List<Text> {
+  tab.click("What would have done it")
+  tab.texts(css("#lesson li"))
+}
+
+// Tries the morning again as the paper says, going by its printed words alone, and reads the next.
+pub fn follow_lesson(tab: BrowserTab) {
+  lines = read_lesson(tab)
+  people = tab.texts(css("#lesson b"))
+  tab.click("Try this morning again")
+  tab.click("Skip ahead")
+  for i, line in lines {
+    while not line.starts_with(tally(tab)[0]) {
+      tab.click("Wait 5 minutes")
+      tab.click("Skip ahead")
+    }
+
+    approach(tab, people[i])
+    tab.click(line.cut_text(": ").1 else panic("each line ends with the words to say"))
+    tab.click("Skip ahead")
+  }
+
+  read_paper(tab)
 }
 
 pub fn queue(tab: BrowserTab) -> List<Text> { tab.texts(css("#queue li")) }

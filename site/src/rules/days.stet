@@ -1,11 +1,11 @@
 // The mornings that can be played. The first five are the working week, and they go on from there.
 import random
-import ./advice { enlist, follow_advice_until_noon, have_a_word }
+import ./advice { follow_advice_until_noon, have_a_word }
 import ./cast { Who }
 import ./deal { Recipe, deal, deal_market, onlooker_count }
+import ./hindsight { after_explaining, with_hindsight, witnessed_frights }
 import ./monday
 import ./morning { Morning, Outcome, Setup }
-import ./square { Parts }
 
 pub const last_weekday = 5
 pub const last_day = 9999
@@ -80,7 +80,7 @@ fn is_good_puzzle(setup: Setup) -> Bool {
   opening.pass_time()
   is_crowded = opening.square.depositors().size * 2 >= setup.parts.size
   is_crowded
-    and with_hindsight(opening) == :calm
+    and with_hindsight(opening).outcome() == :calm
     and by_advice(opening) != :run
     and by_doing_nothing(opening) == :run
     and not can_announcement_win(opening)
@@ -123,47 +123,4 @@ fn by_announcement(take morning: Morning) -> Outcome {
 fn by_advice(take morning: Morning) -> Outcome {
   follow_advice_until_noon(edit morning)
   morning.outcome()
-}
-
-data Fright { witness: Who, frightened: Who }
-
-fn witnessed_frights(parts: Parts) -> List<Fright> {
-  parts.keys().filter_map(frightened => {
-    :scare(rumour) = parts[frightened].scrap else return none
-    witness = try parts.keys().first_where(who => parts[who].scrap == :explanation(rumour))
-    Fright { witness, frightened }
-  })
-}
-
-// Goes straight to each witness, and on to whoever had the fright.
-fn after_explaining(take morning: Morning, frights: [Fright]) -> Morning {
-  for fright in frights {
-    have_a_word(edit morning, fright.witness)
-    have_a_word(edit morning, fright.frightened)
-  }
-
-  morning
-}
-
-// Hears of the bus, gets whoever the `loner` watches out of the queue, and has them speak up.
-fn talk_round(edit morning: Morning, loner: Who) {
-  neighbour = morning.square.parts[loner].can_see[0]
-  have_a_word(edit morning, morning.square.queue.people[0])
-  if morning.square.queue.has(neighbour) { have_a_word(edit morning, neighbour) }
-  if morning.square.can_speak_up(neighbour) { enlist(edit morning, neighbour) }
-  if morning.square.queue.has(loner) { have_a_word(edit morning, loner) }
-}
-
-// Plays as someone who has read the paper already, and then goes by the hints.
-fn with_hindsight(opening: Morning) -> Outcome {
-  parts = opening.square.parts
-  frights = witnessed_frights(parts)
-  var morning = after_explaining(opening, frights)
-  for who, part in parts {
-    if part.scrap is :scare(_) and not frights.any(fright => fright.frightened == who) {
-      talk_round(edit morning, who)
-    }
-  }
-
-  by_advice(morning)
 }

@@ -4,6 +4,7 @@ import ./advice { advice_for, best_word }
 import ./cast { Who }
 import ./days { last_day, last_market, setup_for, setup_for_market }
 import ./evidence { Fact, Rumour, Scrap }
+import ./hindsight { Call, winning_calls }
 import ./morning { Morning, Setup }
 import ./square { Parts }
 
@@ -70,6 +71,26 @@ fn after_explanations(take morning: Morning) -> Int {
   after_hints(morning)
 }
 
+// Makes each call at its time, and waits out the other turns.
+fn after_calls(take morning: Morning, calls: [Call]) -> Int {
+  var made = 0
+  for turn in 0..morning.turns {
+    if calls.get(made) is some(call) and call.minute == morning.square.minute {
+      morning.approach(call.who)
+      if call.deed is :talk(_, told) { morning.take_leave(told) } else { morning.ask_to_speak_up() }
+      expect morning.deeds.get(turn) == call.deed
+      made += 1
+    } else {
+      morning.wait()
+    }
+
+    morning.pass_time()
+  }
+
+  expect made == calls.size
+  wanting_money(morning)
+}
+
 fn faults_of_town(parts: Parts, unwitnessed: [Rumour] = []) -> List<Text> {
   var faults = List<Text>()
   for who, part in parts {
@@ -104,6 +125,10 @@ fn faults_of_puzzle(setup: Setup) -> List<Text> {
   }
 
   if after_hints(morning) > setup.till { faults.push("the hints lose") }
+  if after_calls(morning, winning_calls(setup)) > 0 {
+    faults.push("the paper's turns don't earn two stars")
+  }
+
   if not setup.is_market_day and after_explanations(morning) > 0 {
     faults.push("hindsight doesn't earn two stars")
   }
@@ -168,4 +193,17 @@ test "every market day is a fair puzzle, and has all that a market day should" {
   }
 
   expect unfair == []
+}
+
+test "the paper has a respected neighbour speak up on every market day, and the aunt on about half" {
+  set_time_limit(3m)
+  var aunts_days = 0
+  for market in 1..=last_market {
+    calls = winning_calls(setup_for_market(market))
+    speakers = calls.filter(call => call.deed is :ask_to_speak_up(_)).map(call => call.who)
+    expect speakers.any(who => who.respect > 1)
+    if speakers.has(:maud) { aunts_days += 1 }
+  }
+
+  expect 250 <= aunts_days <= 749
 }

@@ -10,7 +10,7 @@ import ../rules/cast { Who }
 import ../rules/notebook { Note, note_on }
 import ../words/phrases { names }
 import ../words/roles { known_role }
-import ../words/speech { fact_line, request, scrap_line, testimony }
+import ../words/speech { fact_line, farewell, request, scrap_line, testimony }
 import ./scales { Scales }
 
 pub view Card(who: Who) {
@@ -110,6 +110,6 @@ view Replies(who: Who) {
     if game.morning.square.can_speak_up(who) {
       <button on.click={say(event, () => game.ask_to_speak_up())}>"“{request}”"</button>
     }
-    <button on.click={say(event, () => game.take_leave(none))}>"“Good morning, then.”"</button>
+    <button on.click={say(event, () => game.take_leave(none))}>"“{farewell}”"</button>
   </div>
 }

@@ -1,6 +1,8 @@
 // Market days, on the page.
 import test_tabs { BrowserTab, css }
-import ../helpers { approach, open_page, queue, read_paper, step_outside, talk, tally }
+import ../helpers {
+  approach, follow_lesson, open_page, queue, read_lesson, read_paper, step_outside, talk, tally,
+}
 import ../rules/advice { advice_for, follow_advice }
 import ../rules/cast { Who }
 import ../rules/days { Market, setup_for_market }
@@ -68,7 +70,7 @@ test "following the hints on a market day has someone speak up, and gets a star"
     })
   }
 
-  if morning.turns_left() > 0 { read_paper(tab) } else { tab.click("Read the evening paper") }
+  read_paper(tab)
   expect tab.texts(css(".paper h2")) is ["Savings Bank Stands Firm"] | ["Bus Late"]
   expect tab.has_text(css(".story"), "spoke up for the bank")
 }
@@ -115,4 +117,30 @@ test "going from a market day to the day of the same number starts afresh" {
   expect tally(tab) == ["11.00", "6", "0", "3"]
   tab.back()
   expect tally(tab) == ["11.00", "7", "0", "3"]
+}
+
+test "the paper's turns have somebody speak up, and get two stars that no weekday is given" {
+  set_time_limit(4m)
+  tab = step_outside(address: "/?market={each(1, 3, 500, 999)}")
+  read_paper(tab)
+  follow_lesson(tab)
+  expect tab.texts(css(".paper h2")) == ["Bus Late"]
+  expect tab.has_text(css(".story"), "spoke up for the bank, which helped to move")
+  expect tab.texts(css("nav small")) == ["☆☆", "☆☆", "☆☆", "☆☆", "☆☆"]
+}
+
+test "a market day fits a window 320 pixels wide" {
+  set_time_limit(120s)
+  morning = opening(999)
+  onlooker = morning.square.present().filter(who => not morning.square.queue.has(who))[0]
+  tab = step_outside(address: "/?market=999")
+  tab.resize(320, 568)
+  approach(tab, onlooker.title)
+  expect not tab.overflows_horizontally(css("html, .page, nav, .morning > *, .replies > *"))
+  tab.click("“Would you speak up for the bank?”")
+  tab.click("Skip ahead")
+  expect not tab.overflows_horizontally(css("html, .page, .morning > *, #card header"))
+  read_paper(tab)
+  expect not read_lesson(tab).is_empty()
+  expect not tab.overflows_horizontally(css("html, .page, .paper, .dateline, #lesson, #lesson li"))
 }

@@ -58,6 +58,12 @@ hgroup p { color: inherit; font-size: 1.2rem; font-style: italic; }
   line-height: 0.95;
 }
 
+details { justify-self: center; width: min(100%, 40rem); padding: 8px 12px; border: 1px solid var(--ink); }
+summary { font-size: 1.05rem; font-weight: bold; }
+details p { margin: 6px 0; }
+ol { padding: 0; list-style: none; }
+li { margin: 2px 0; padding-left: 2.5em; line-height: 1.35; text-indent: -2.5em; }
+
 footer { display: flex; flex-wrap: wrap; justify-content: center; gap: 10px; }
 footer p { flex-basis: 100%; font-style: italic; text-align: center; }
 footer button:not(.primary) { border: 1px solid var(--ink); }

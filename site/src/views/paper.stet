@@ -1,8 +1,11 @@
 // The evening paper.
 import ../game
 import ../rules/days { last_weekday }
+import ../rules/hindsight { winning_calls }
 import ../words/calendar { day_name, morning_name }
-import ../words/report { headline, story, subhead }
+import ../words/phrases { clock_time }
+import ../words/report { headline, story, subhead, what_they_know }
+import ../words/speech { parting_words }
 import ./inquiry { Inquiry }
 
 pub view Paper() {
@@ -23,6 +26,7 @@ pub view Paper() {
       for i, paragraph in story(game.morning) key i { <p>{paragraph}</p> }
     </div>
     <Inquiry/>
+    if @outcome != :calm { <Lesson/> }
     <footer>
       if @outcome == :held {
         <p>"This morning can end with nobody but the passengers in the queue."</p>
@@ -31,8 +35,32 @@ pub view Paper() {
         "Try this morning again"
       </button>
       <button class.primary={@outcome != :run} on.click={game.go_to_next_morning()}>
-        if game.address is :day(day) and day < last_weekday { "On to {day_name(day + 1)}" } else { "Another morning" }
+        if game.address is :day(day) and day < last_weekday {
+          "On to {day_name(day + 1)}"
+        } else {
+          "Another morning"
+        }
       </button>
     </footer>
   </main>
+}
+
+view Lesson() {
+  live calls = winning_calls(game.setup)
+
+  <details id="lesson">
+    <summary>"What would have done it"</summary>
+    <p>
+      "From the start of the morning, have a word with each of these. Spend any other turns waiting."
+    </p>
+    <ol>
+      for call in @calls key call.minute {
+        <li>
+          "{clock_time(call.minute)} " <b>{call.who.title}</b>
+          "{what_they_know(game.setup.parts[call.who].scrap)}: "
+          <i>"“{parting_words(call.deed)}”"</i>
+        </li>
+      }
+    </ol>
+  </details>
 }

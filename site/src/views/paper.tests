@@ -1,5 +1,5 @@
 import test_tabs { css, wait }
-import ../helpers { read_paper, step_outside, talk, tally }
+import ../helpers { follow_lesson, read_lesson, read_paper, step_outside, talk, tally }
 
 with test_tabs
 
@@ -67,4 +67,34 @@ test "the tally isn't cut off on the narrowest phone" {
   tab = step_outside()
   tab.resize(320, 568)
   expect not tab.overflows_horizontally(css(".tally"))
+}
+
+test "what would have done it is closed at first, and is the same however the morning went" {
+  tab = step_outside()
+  if each(false, true) {
+    talk(tab, "Miss Wren")
+    talk(tab, "Aunt Maud", words: bus)
+  }
+
+  read_paper(tab)
+  lesson: List<Text> = [
+    "11.35 Alfie, who knows about the suitcase: “Good morning, then.”",
+    "11.40 Posy: “The suitcase held the manager's bowls.”",
+  ]
+  expect not tab.is_visible(lesson[0])
+  expect read_lesson(tab) == lesson and tab.is_visible(lesson[0])
+
+  tab.click("Try this morning again")
+  tab.click("Skip ahead")
+  read_paper(tab)
+  expect not tab.is_visible(lesson[0])
+}
+
+test "doing what would have done it gets two stars, and that paper doesn't offer it" {
+  tab = step_outside()
+  read_paper(tab)
+  expect tab.is_visible("What would have done it")
+  follow_lesson(tab)
+  expect tab.texts(css(".paper h2")) == ["Bus Late"]
+    and not tab.is_visible("What would have done it")
 }

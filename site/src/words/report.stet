@@ -106,6 +106,15 @@ fn speaking_up(square: Square) -> Text {
     .join("")
 }
 
+// Why someone is worth calling on, if they have something to tell.
+pub fn what_they_know(scrap: Scrap) -> Text {
+  match scrap.fact() {
+    some(:late_bus) => ", who knows about the bus"
+    some(:explanation(rumour)) => ", who knows about {subject(rumour)}"
+    none => ""
+  }
+}
+
 // The diagram's arrows into one move, in words.
 pub fn because(square: Square, links: [Influence], move: Int) -> Text {
   record = square.record

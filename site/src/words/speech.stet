@@ -2,6 +2,7 @@
 import ../rules/cast { Who }
 import ../rules/evidence { Fact, Scrap }
 import ../rules/grounds { Grounds }
+import ../rules/morning { Deed }
 import ../rules/notebook { Note }
 import ./lines { explanation_line, greeting, hunch_line, scare_line, subject, truth }
 import ./phrases { names }
@@ -22,8 +23,18 @@ pub fn fact_line(fact: Fact) -> Text {
   }
 }
 
+pub const farewell = "Good morning, then."
 pub const request = "Would you speak up for the bank?"
 pub const agreement = "With pleasure. It has never lost a penny of mine, and I shall say so."
+
+// What the clerk says to end a conversation.
+pub fn parting_words(deed: Deed) -> Text {
+  match deed {
+    :talk(_, some(fact)) => fact_line(fact)
+    :ask_to_speak_up(_) => request
+    :talk(_, none) | :announce | :wait => farewell
+  }
+}
 
 pub fn testimony(note: Note) -> Text {
   grounds = note.grounds
