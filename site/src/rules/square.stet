@@ -164,6 +164,7 @@ pub fn Square.grounds_of(self, who: Who) -> Grounds {
   claim every word: Word { result.heard.has(word) == @has_heard(who, word) }
 
   part = @parts[who]
+  prove every other: Who { not (@is_speaking_up(other) and @queue.has(other)) }
   heard = @heard.get(who) else []
   Grounds { who, scrap: part.scrap, heard, sightings: sightings(@record, @speeches, part.can_see) }
 }
