@@ -5,6 +5,7 @@ import ./cast { Who }
 import ./days { last_day, last_market, setup_for, setup_for_market }
 import ./evidence { Fact, Rumour, Scrap }
 import ./hindsight { Call, winning_calls }
+import ./loner { is_loner }
 import ./morning { Morning, Setup }
 import ./square { Parts }
 
@@ -180,6 +181,9 @@ fn faults_of_market(setup: Setup) -> List<Text> {
   if [witnessed, witnessed.reversed()].any(order => after_only_explaining(morning, order) <= 3) {
     faults.push("explaining is enough")
   }
+
+  // It's proved that one such person makes two stars impossible without a speaker.
+  if not parts.any((who, _) => is_loner(who, parts)) { faults.push("nobody needs a speaker") }
 
   faults
 }

@@ -37,6 +37,14 @@ pub type Square {
   claim every _, words in @heard {
     every later in 0..words.size { not words[..later].has(words[later]) }
   }
+  claim every decision in @record {
+    words = decision.grounds.heard
+    every later in 0..words.size { not words[..later].has(words[later]) }
+  }
+  // Everyone makes up their mind in the minute in which they arrive.
+  claim every who, part in @parts {
+    if 0 <= part.arrives_at < @minute { @record.any(decision => decision.grounds.who == who) }
+  }
   // The queue holds just those whose last step was to join it.
   claim every who: Who { @queue.has(who) == (last_step(@record, who) == Step.joined) }
   // They are also just those whose latest grounds were for queuing.
@@ -119,6 +127,8 @@ spec fn catches_up(
   parts: Parts,
   heard: Heard,
 ) -> Bool {
+  claim if result { record.any(decision => decision.grounds.who == who) }
+
   if record.size < from { return false }
   if is_up_to_date(record, speeches, who, parts, heard) { return true }
   if record.size == from { return false }

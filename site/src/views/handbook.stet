@@ -49,7 +49,9 @@ pub view Handbook(on.close) {
       </li>
     </ul>
     <p>
-      "On a " <b>"market day"</b> ", one fright has no witness, and it takes a respected neighbour to calm it."
+      "On a "
+      <b>"market day"</b>
+      ", one fright has no witness, and it takes a respected neighbour to calm it."
     </p>
     <p>
       "You get one star if the till holds at noon, and two if nobody wants a penny. The doors open on "
