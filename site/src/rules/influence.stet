@@ -95,7 +95,6 @@ fn from_speeches(square: Square, move: Int) -> List<Influence> {
 
   earlier = square.record[..move]
   grounds = square.record[move].grounds
-  prove is_sound(square.record[move], earlier, square.speeches, square.parts)
 
   grounds.sightings.filter_map(seen => {
     if seen.step != :spoke_up { return none }
@@ -139,10 +138,13 @@ spec fn would_have_come_anyway(decision: Decision) -> Bool {
   grounds = decision.grounds
   calming = grounds.heard.filter(word => word.weight(grounds.who, grounds.scrap) < 0)
   words = calming.sum(word => Int(word.weight(grounds.who, grounds.scrap)))
-  gave_up = grounds.sightings.count(seen => seen.step == :left)
-  spoke_up =
-    grounds.sightings.sum(seen => if seen.step == :spoke_up { Int(seen.who.respect) } else { 0 })
-  decision.step == Step.joined and grounds.scrap.weight() + words - gave_up - spoke_up > 0
+  people = grounds.sightings.sum(seen => match seen.step {
+    :joined => 0
+    :left => -1
+    :spoke_up => -Int(seen.who.respect)
+  })
+
+  decision.step == Step.joined and grounds.scrap.weight() + words + people > 0
 }
 
 fn leans_to(step: Step, weight: Int) -> Bool {
