@@ -4,7 +4,7 @@ import ../helpers { read_paper, step_outside, talk }
 import ../picture/chart { Chart }
 import ../picture/looks { look_of }
 import ../picture/point { Point, point }
-import ../rules/advice { advice_for, best_word }
+import ../rules/advice { advice_for, best_word, enlist }
 import ../rules/cast { Who }
 import ../rules/days { Day, setup_for }
 import ../rules/evidence { Fact }
@@ -48,7 +48,11 @@ fn Game.show(self, step: Step) -> Showing {
 }
 
 fn Game.name_of(self, node: Cause) -> Str {
-  if node is :move(move) { @morning.square.record[move].who().name } else { "clerk" }
+  match node {
+    :move(move) => @morning.square.record[move].who().name
+    :speech(_) => "speech"
+    :word(_) => "clerk"
+  }
 }
 
 // Where the soft edges of two lines overlap, rounding can move a channel by one or two.
@@ -112,6 +116,21 @@ test "those who left on Monday have just the arrows that were worked out by hand
     "11.43 Colonel Brace because of Canon Plum and Mr Crumb",
     "11.44 Old Tom because of Colonel Brace",
   ]
+}
+
+test "the Canon's arrow is drawn from the aunt's speaking up, and the doctor's from her leaving" {
+  var game = start(2)
+  game.talk(:tom, none)
+  game.talk(:maud, :late_bus)
+  talk(game.tab, "Aunt Maud", words: "Would you speak up for the bank?")
+  enlist(edit game.morning, :maud)
+  game.finish()
+  lines = game.lines_between_people(:left)
+  expect lines.filter(line => line.ends_with("> plum") or line.ends_with("> okafor"))
+    == ["maud > okafor", "speech > plum"]
+
+  showing = game.show(:left)
+  expect showing.has_color(showing.chart.nodes[:speech(0)] + point(8.0, 22.0), look_of(:maud).coat)
 }
 
 fn expect_drawn_as_laid_out(game: Game, step: Step) {

@@ -126,6 +126,7 @@ test "the paper's turns have somebody speak up, and get two stars that no weekda
   follow_lesson(tab)
   expect tab.texts(css(".paper h2")) == ["Bus Late"]
   expect tab.has_text(css(".story"), "spoke up for the bank, which helped to move")
+  tab.click("Wednesday")
   expect tab.texts(css("nav small")) == ["☆☆", "☆☆", "☆☆", "☆☆", "☆☆"]
 }
 
