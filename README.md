@@ -13,6 +13,11 @@ one has been tried only in Chromium.
     stet prove
     stet release        # writes the site to site/dist
 
+## A question for the owner
+
+- **Should Friday have a new heading?** It has always been "Market day, and three rumours", and it
+  isn't one of the new market days. It's left as it was.
+
 ## How to play
 
 Watch the queue form, and notice who looks at whom. Then pick someone, in the picture or from the
@@ -72,39 +77,51 @@ These hold for any town and any way of playing it.
 |-|-|-|
 | Every decision is made from that person's own scrap, all that they had heard by then, and what the people they can see had done by then. They queue just when that adds up to more than nothing. | `Square`, `is_sound`, `Square.pass_minute`, `favour_queuing` | It takes the weights and the lists of who can see whom as given. |
 | Someone has heard a fact just when the clerk spent a turn on telling it to them, and the announcement just when they had arrived by the turn on which it was made. Each word counts once. | `Morning`, `Square` | It starts at the call of `take_leave` or `announce`, and not at the button. |
+| A speaker counts their respect against queuing, with just those who can see them, and in place of having given up. That lasts from the asking until they next join the queue. Asking changes nobody's scrap, or what they have heard. | `Sighting.weight`, `sightings`, `ongoing_speech`, `Square.grounds_of`, `Square.speak_up` | It counts once for each time that the speaker is on the list of whom someone can see. That no list has anyone twice, or has its owner, is tested. |
+| Someone speaks up just when the clerk spends a turn on asking them. The request works just when they are outside the queue and aren't speaking up already. | `Morning`, `Morning.ask_to_speak_up` | That the button is offered just then is tested. |
+| If someone wary comes before noon with a fright that had no witness, and watches one person at most, then no way of playing gets two stars unless somebody speaks up. | `two_stars_take_a_speaker` | That every market day has such a person is tested, on all 999. |
 | Nobody decides twice running on the same grounds. In each minute, everyone who is here thinks again, unless at some point in it their grounds were those that they last decided on. | `is_sound`, `Square.pass_minute` | What changes during a minute may wait for the next, so a wave can still be spreading at noon. |
-| No decision or deed is ever changed or struck out, and nobody's scrap or sight changes. | `Square`, `Morning` | Starting again makes a new morning. |
+| No decision, deed or speaking up is ever changed or struck out, and nobody's scrap or sight changes. | `Square`, `Morning` | Starting again makes a new morning. |
 | The queue holds just those whose last move was to join it, each once, in the order in which they last joined. From one minute to the next nobody is overtaken. | `Queue`, `Square`, `Square.pass_minute` | Where they stand in the picture is tested. |
-| The diagram's layout has an arrow for each word or move that was among the grounds of a decision to join or leave and weighed the way that it went, and for nothing else. A move came first, and was by someone in sight who hadn't gone back on it. Someone who would have come anyway gets no arrows. | `influences`, `Chart.new` | It says which arrows there are. Their routes and their drawing are tested. |
+| The diagram's layout has an arrow for each word, move or speaking up that was among the grounds of a decision to join or leave and weighed the way that it went, and for nothing else. A move or a speaking up came first, and was by someone in sight who hadn't gone back on it. Someone who would have come anyway gets no arrows. | `influences`, `Chart.new` | It says which arrows there are. Their routes and their drawing are tested. |
 | The reasons that are listed for someone's scales add up to the balance that they go by. | `reasons` | Their labels are tested. |
 | Whoever the news says has joined is in the queue, and whoever it says has left isn't. | `movers` | Its sentences, and that it leaves nobody out, are tested on examples. |
 | The clerk gets no more turns than the morning has, and the clock waits for each. Meeting someone takes a turn, and only a fact from someone who knew can be passed on. | `Morning` | The page's timer is tested. |
 | The outcome is calm just when only passengers are queuing, and a run just when the others are more than the till can pay. | `Morning.outcome` | The stars and the headline that it earns are tested. |
-| The hints use no secrets. Two mornings get the same hint if they have the same notes, queue, people in the square, turns left and count of those who want their money. There's a note on just those who have been met, and of others' scraps it names only a fright's witness and a fellow passenger. | `hints_use_no_secrets`, `note_on` | That a hint is any good is tested. |
+| The hints use no secrets. Two market days, or two other mornings, get the same hint if they have the same notes, queue, people in the square, turns left and count of those who want their money. There's a note on just those who have been met, and of others' scraps it gives away only a fright's witness, or that there is none, and a fellow passenger. | `hints_use_no_secrets`, `note_on` | That a hint is any good is tested. |
 
 A proof says nothing of a call that panics. Indexes and sums that aren't proved safe are checked as the
 page runs.
 
 ### Checked as a morning is dealt
 
-The dealer plays out each town, and throws it away unless it's a fair puzzle. Nothing proves that it
-ever finds one, but the tests below deal every day that there is.
+The dealer plays out each town, and throws it away unless it's a fair puzzle. It keeps a market
+day only if it has its onlookers, explaining isn't enough, and the hints lead to a speaker. Nothing
+proves that it ever finds one, but the tests below deal every day that there is.
 
 ### Only tested
 
-On all 9,999 mornings, which takes about a minute:
+On all 9,999 days and 999 market days, which takes about a minute:
 
 - That the morning is a fair puzzle, by players that are written apart from the dealer's.
-- That nobody sees more than four people, or anyone twice, and that each fright has one witness.
-- That the address gives the town that it has always given. That's run as native code, and one day is
-  also opened in the browser.
+- That playing what would have done it gets two stars.
+- That nobody sees more than four people, or anyone twice, and that each fright has one witness, but
+  for one on a market day.
+- That a market day has all that the rules above give it, and that Aunt Maud has her share.
+- That the address gives the town that it has always given. That's run as native code, and one day and
+  three market days are also opened in the browser.
+
+On the first thousand days, that three ways of playing without a speaker give the same hints and
+decisions as they did before there were speakers.
 
 On generated mornings, with every kind of turn:
 
 - That every move gets at least one arrow, unless the person would have come anyway, and that no arrow
   is repeated.
+- That everyone in sight weighs as the handbook says, going by the clerk's deeds and the clock.
 - That each arrow is routed from its cause to its move, clear of bystanders.
 - That a click on someone's figure, name or caption picks them, in the square and in the diagram.
+  A word or a speaking up in the diagram has no scales, and isn't picked.
 - That a hint can be taken and says what's so, and that the paper's figures match a plain count.
 
 On examples:
@@ -112,6 +129,8 @@ On examples:
 - That the weights are those in the handbook, and that each weekday keeps its best stars.
 - That the page fits a window 320 pixels wide, that the paper's buttons start a morning at the top of
   the page, and that a late press spends nothing.
+- Which morning an address opens, who is shown as speaking up, and that the paper's turns can be
+  played from its printed words.
 - All that's drawn and printed. Page tests play Monday, and read back the queue, the scales, the paper
   and some pixels of both canvases, against answers that were worked out by hand. On Friday they look
   for every line, arrowhead and face of both diagrams. No test reads the lettering on a canvas.
@@ -122,7 +141,7 @@ A morning is tested with the sound on, but nobody has checked how it sounds.
 
 | In site/src | |
 |-|-|
-| rules/ | The town, the clerk, the dealer and the tracing of influence. There are no vars or views here. Start at square.stet. |
+| rules/ | The town, the clerk, the dealer, hindsight and the tracing of influence. There are no vars or views here. Start at square.stet. |
 | words/ | What people say, and what the paper prints. |
 | picture/ | The square and the diagram, on canvas. |
 | views/ | The markup, each file with its styles. |
@@ -130,5 +149,5 @@ A morning is tested with the sound on, but nobody has checked how it sounds.
 
 The page uses Stet's look, icons, dialog, tabs and zoomable. It leaves out extra/tree_view, since a
 person can have several causes and a tree gives each one parent, and extra/data_table, since the
-scales and the list of moves are short sentences with nothing to sort. It leaves out tooltips because
-the card beside the square says the same, and works by touch.
+scales, the list of moves and the paper's turns are short sentences with nothing to sort. It leaves out
+tooltips because the card beside the square says the same, and works by touch.
