@@ -15,15 +15,20 @@ one has been tried only in Chromium.
 
 ## A question for the owner
 
-- **Should Friday have a new heading?** It has always been "Market day, and three rumours", and it
-  isn't one of the new market days. It's left as it was.
+- **Should "Never mind" be offered in a first word with someone?** It was asked for in every
+  conversation, and is offered only with someone on whom a turn has already been spent. A first word
+  shows all that they know as soon as it opens, so to back out of it would let the clerk question the
+  whole square for nothing, against the rule that meeting someone takes a turn. So a slip of the thumb
+  on "Have a word" still costs one. To forgive that too, a first word could begin with a greeting
+  that gives nothing away, at the price of one more press for each stranger.
 
 ## How to play
 
 Watch the queue form, and notice who looks at whom. Then pick someone, in the picture or from the
 names below it, and have a word. You hear their scrap of evidence, see what weighs with them, and may
-pass on one thing that you've learned, or else ask them to speak up for the bank. The clock stops
-while you think. **Rules** has every weight, and the head cashier's hints are free.
+pass on one thing that you've learned, or else ask them to speak up for the bank. If you've
+spoken before, **Never mind** or Escape backs out, and you keep the turn. The clock stops while you
+think. **Rules** has every weight, and the head cashier's hints are free.
 
 You get one star if the till can pay everyone who still wants their money at noon, and two if nobody
 does. Monday teaches the game, and the week gets busier. **Any morning** deals a numbered town, whose
@@ -43,6 +48,12 @@ The brief leaves a few things open, and this is how they're read here.
   scales don't change. Whoever can see them counts their respect against queuing, once, in place of
   any 1 for giving up. It lasts until the speaker joins the queue. If they leave again they have
   merely given up, and can be asked again.
+- **Meeting someone takes a turn**, so a first word can't be backed out of. Any later one can, until
+  the clerk has chosen what to say. **Backing out** spends no turn and puts nothing on anyone's scales,
+  and the morning ends as it would have otherwise, with the same paper. The card stays open with the
+  focus, and a hint that was showing still is. With the handbook open, Escape only closes that, even if
+  it's held down.
+- A **double click** that opens a conversation, or backs out of one, presses nothing else.
 - The doors open on the stroke of **noon**. Whoever is still standing there counts, even if a wave was
   about to reach them.
 - A person's **evidence** is their own scrap, and whatever the clerk has said to them.
