@@ -15,7 +15,7 @@ table day_heading(day: Day) -> Str {
   2    => "The bus is late again"
   3    => "Two rumours, and no bus"
   4    => "The till is low today"
-  5    => "Market day, and three rumours"
+  5    => "Pay day, and three rumours"
   else => "The bus is late, as ever"
 }
 
