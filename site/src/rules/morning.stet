@@ -153,6 +153,11 @@ pub fn Morning.can_tell(self, who: Who, fact: Fact) -> Bool {
     and not @square.has_heard(who, :fact(fact))
 }
 
+// A first word gives away all that someone knows as soon as it opens, so it has to be paid for.
+pub fn Morning.can_back_out(self) -> Bool {
+  @talking_to is some(who) and @deeds.any(deed => deed.person() == who)
+}
+
 pub fn Morning.outcome(self) -> Outcome {
   spec owed = @square.queue.people.count(who => @square.parts[who].scrap != :ticket)
   claim (result == :calm) == (owed == 0)
@@ -179,7 +184,7 @@ pub fn Morning.pass_time(edit self) {
 
 // Each of the clerk's actions does nothing if it isn't possible just now.
 
-// The clerk hears all that `who` knows, and the turn is committed to them.
+// The clerk hears all that `who` knows. If they hadn't met, the turn is committed to them.
 pub fn Morning.approach(edit self, who: Who) {
   // To be asked a question is no evidence of anything.
   claim identical(@square, old @square)
@@ -230,6 +235,33 @@ pub fn Morning.ask_to_speak_up(edit self) {
   @square.speak_up(who)
   @talking_to = none
   @deeds.push(:ask_to_speak_up(who))
+}
+
+// Ends the conversation with nothing said, and the turn still to spend.
+pub fn Morning.back_out(edit self) {
+  claim if old @talking_to is some(who) and old @deeds.any(deed => deed.person() == who) {
+    identical(self, Morning { ..old self, talking_to: none })
+  } else {
+    identical(self, old self)
+  }
+
+  if @can_back_out() { @talking_to = none }
+}
+
+// To have another word and back out leaves the very same morning, so nothing that comes after can
+// tell, and nothing has been learned. With a stranger, the conversation goes on.
+pub proof fn backing_out_leaves_no_trace(before: Morning, who: Who) {
+  require before.is_clerk_free() and before.square.is_present(who)
+  claim if after_backing_out(before, who) returns after {
+    if before.met.has(who) { identical(after, before) } else { after.talking_to == who }
+  }
+}
+
+spec fn after_backing_out(before: Morning, who: Who) -> Morning {
+  var morning = before
+  morning.approach(who)
+  morning.back_out()
+  morning
 }
 
 // It can be read once, and only those who are in the square hear it.

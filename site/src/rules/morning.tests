@@ -1,4 +1,6 @@
+import ./days { Address, setup_at }
 import ./monday
+import ./plays { Turn, played_until_noon, take_turn }
 import ./square { Part }
 
 // Monday, at the moment when the clerk comes out.
@@ -121,4 +123,42 @@ test "a fact reaches only the person who is told it, however full the square is"
   talk(edit morning, :maud, :late_bus)
   expect morning.deeds == [:talk(:wren, none), :talk(:maud, :late_bus)]
   expect Who.all.filter(who => not morning.square.grounds_of(who).heard.is_empty()) == [:maud]
+}
+
+test "a first word can't be backed out of, and nor can words that have been said" {
+  var morning = opening()
+  morning.approach(:wren)
+  morning.back_out()
+  expect morning.talking_to == Who.wren
+  morning.take_leave(none)
+  morning.back_out()
+  expect morning.deeds == [:talk(:wren, none)] and morning.is_clock_running()
+
+  morning.pass_time()
+  morning.approach(:maud)
+  morning.back_out()
+  expect morning.talking_to == Who.maud
+}
+
+test "backing out with everyone who has been met, on every turn, changes nothing" (
+  address: Address,
+  turns: List<Turn>,
+) {
+  var morning = Morning(setup_at(address))
+  morning.pass_time()
+  for turn in turns {
+    if morning.is_over() { break }
+    for who in copy morning.met {
+      morning.approach(who)
+      expect morning.talking_to == who
+      morning.back_out()
+      morning.pass_time()
+    }
+
+    take_turn(edit morning, turn)
+  }
+
+  morning.wait_until_noon()
+  morning.pass_time()
+  expect morning == played_until_noon(address, turns)
 }
