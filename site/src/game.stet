@@ -95,7 +95,7 @@ fn pass_minute() -> List<Int> {
 
 pub fn skip_ahead() { @morning.pass_time() }
 
-// A conversation has to be finished first, since its turn is already spent.
+// A conversation has to be ended first.
 pub fn choose(who: Who?) {
   if @morning.talking_to is not none or who == @chosen { return }
   @chosen = who
@@ -120,6 +120,8 @@ pub fn ask_to_speak_up() {
   @acted_at = @morning.square.minute
   @reply = speech.agreement
 }
+
+pub fn back_out() { @morning.back_out() }
 
 pub fn announce() {
   @morning.announce()

@@ -56,3 +56,5 @@ blockquote::before {
   text-align: start;
   white-space: normal;
 }
+
+.never-mind { font-size: 0.9rem; font-weight: normal; }

@@ -1,0 +1,102 @@
+// Backing out of a conversation, on the page.
+import test_tabs { BrowserTab, css, wait }
+import ../helpers { approach, queue, read_paper, step_outside, talk, tally }
+
+with test_tabs
+
+const bus = "It's only a queue for the bus."
+const speak_up = "Would you speak up for the bank?"
+const announce = "Announce that the bank is sound"
+
+fn is_talking(tab: BrowserTab) -> Bool { tab.count(css(".replies")) > 0 }
+
+fn back_out(tab: BrowserTab, name: Str) {
+  approach(tab, name)
+  tab.click("Never mind")
+  expect not is_talking(tab)
+  expect tab.texts(css("#card h2")) == [name] and tab.is_focused(css("#card"))
+}
+
+test "backing out leaves the time, the turns, the queue and the news as they were" {
+  tab = step_outside(address: "/?day=2")
+  talk(tab, "Old Tom")
+  talk(tab, "Aunt Maud", words: bus)
+  queuing = queue(tab)
+  back_out(tab, "Old Tom")
+  expect tally(tab)[..3] == ["11.45", "3", "4"] and queue(tab) == queuing
+  expect tab.texts(css(".news")) == [
+    "Aunt Maud, Dr Okafor, Mr Gudgeon, Posy, Nurse Quill, Mr Lomax and Mr Grimes left the queue.",
+  ]
+  wait(10s)
+  expect tally(tab)[0] == "11.45"
+
+  for _ in 0..3 { back_out(tab, "Aunt Maud") }
+  expect tally(tab)[1] == "3" and tab.count(css(".speaking")) == 0
+  talk(tab, "Aunt Maud", words: speak_up)
+  expect tally(tab)[..2] == ["11.50", "2"] and tab.count(css("#card .speaking")) == 1
+  read_paper(tab)
+  tab.click("Who left because of whom")
+  expect tab.texts(css("#moves li")).has("11.46 Canon Plum because of Aunt Maud speaking up")
+}
+
+test "the last turn can be backed out of, and then spent on anything" {
+  tab = step_outside()
+  talk(tab, "Alfie")
+  for _ in 0..3 {
+    tab.click("Wait 5 minutes")
+    tab.click("Skip ahead")
+  }
+
+  back_out(tab, "Alfie")
+  expect tally(tab)[..2] == ["11.55", "1"]
+  for label in [announce, "Wait 5 minutes", "Wait until noon"] { expect tab.is_enabled(label) }
+  talk(tab, "Posy", words: "The suitcase held the manager's bowls.")
+  read_paper(tab)
+  expect tab.texts(css(".paper h2")) == ["Bus Late"]
+}
+
+// The story, and both lists of moves.
+fn thursdays_paper(is_backing_out: Bool) -> List<List<Text>> {
+  tab = step_outside(address: "/?day=4")
+  talk(tab, "Posy")
+  talk(tab, "Colonel Brace", words: bus)
+  expect tally(tab)[0] == "11.40"
+  if is_backing_out { back_out(tab, "Posy") }
+  talk(tab, "Colonel Brace", words: speak_up)
+  tab.click("Wait until noon")
+  tab.click("Skip ahead")
+  expect queue(tab) == ["Posy", "Old Tom", "Aunt Maud", "Mr Crumb", "Alfie", "Mr Gudgeon"]
+
+  read_paper(tab)
+  joinings = tab.texts(css("#moves li"))
+  tab.click("Who left because of whom")
+  paper = [tab.texts(css(".story p")), joinings, tab.texts(css("#moves li"))]
+  tab.close()
+  paper
+}
+
+test "the paper is word for word what it would have been" {
+  set_time_limit(120s)
+  paper = thursdays_paper(is_backing_out: true)
+  expect paper.all(lines => not lines.is_empty()) and paper[1] != paper[2]
+  expect paper == thursdays_paper(is_backing_out: false)
+}
+
+test "Never mind comes after what can be said, and goes once something has been" {
+  tab = step_outside()
+  talk(tab, "Miss Wren")
+  approach(tab, "Miss Wren")
+  expect tab.texts(css("#card button")) == ["“Good morning, then.”", "Never mind"]
+  tab.click("“Good morning, then.”")
+  expect not tab.is_visible("Never mind")
+  wait(3s)
+  expect tally(tab)[..2] == ["11.45", "3"]
+}
+
+test "a first word has no Never mind, since it has already given away what they know" {
+  tab = step_outside()
+  talk(tab, "Miss Wren")
+  approach(tab, "Posy")
+  expect tab.has_text(css("blockquote"), "Ask Alfie")
+  expect tab.texts(css("#card button")) == ["“{bus}”", "“Good morning, then.”"]
+}
