@@ -7,7 +7,14 @@ import ./views/stage { Stage }
 import ./views/tally { Tally }
 
 view Page() {
-  <div class="page light">
+  fn back_out(event: KeyEvent) {
+    // An Escape that closed the handbook may still be held down.
+    if event.repeat or not game.morning.can_back_out() { return }
+    game.back_out()
+    Window.focus("card")
+  }
+
+  <div class="page light" on.keydown.escape={back_out(event)}>
     <Masthead/>
     if game.is_reading_paper {
       <Paper/>

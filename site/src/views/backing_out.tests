@@ -100,3 +100,54 @@ test "a first word has no Never mind, since it has already given away what they 
   expect tab.has_text(css("blockquote"), "Ask Alfie")
   expect tab.texts(css("#card button")) == ["“{bus}”", "“Good morning, then.”"]
 }
+
+// Monday at 11.40, in a second word with Alfie.
+fn with_alfie_again() -> BrowserTab {
+  tab = step_outside()
+  talk(tab, "Alfie")
+  approach(tab, "Alfie")
+  tab
+}
+
+test "Escape closes the handbook, then backs out, and then does nothing" {
+  tab = with_alfie_again()
+  tab.click("Rules")
+  if each(false, true) { tab.click(css("dialog h3", text: "What you can do")) }
+  tab.press("escape")
+  expect tab.count(css("dialog")) == 0 and is_talking(tab)
+  tab.press("escape")
+  expect not is_talking(tab) and tab.is_focused(css("#card")) and tally(tab)[1] == "4"
+
+  screen = tab.screen()
+  tab.press("escape")
+  expect tab.screen() == screen and tab.is_focused(css("#card"))
+  tab.press_in("Rules", "escape")
+  expect tab.is_focused("Rules")
+}
+
+test "an Escape that's held down only closes the handbook" {
+  tab = with_alfie_again()
+  tab.click("Rules")
+  tab.key_down("escape")
+  tab.key_repeat("escape")
+  tab.key_up("escape")
+  expect tab.count(css("dialog")) == 0 and is_talking(tab)
+}
+
+test "Escape backs out after a click on the square, or on nothing" {
+  tab = with_alfie_again()
+  tab.click(css(each("#square", "h1")))
+  tab.press("escape")
+  expect not is_talking(tab) and tab.is_focused(css("#card"))
+}
+
+test "Escape doesn't end a first word, or take back what has been said" {
+  tab = step_outside()
+  approach(tab, "Alfie")
+  tab.press("escape")
+  expect is_talking(tab)
+  tab.click("“Good morning, then.”")
+  tab.press("escape")
+  wait(3s)
+  expect tally(tab)[..2] == ["11.40", "4"]
+}

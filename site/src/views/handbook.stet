@@ -29,7 +29,10 @@ pub view Handbook(on.close) {
     </dl>
     <h3>"What you can do"</h3>
     <p>
-      "In each conversation of {minutes_a_turn} minutes you hear all that they know, and can pass on one thing."
+      "In each conversation of {minutes_a_turn} minutes you hear all that they know, and can pass on one thing. "
+      "If you've spoken to them before, "
+      <b>"Never mind"</b>
+      " or Escape backs out without spending the turn, so long as you haven't chosen what to say."
     </p>
     <ul>
       <li><b>"The bus"</b>" counts 2 against queuing."</li>

@@ -48,3 +48,12 @@ test "the handbook warns that noon doesn't wait for a wave" with test_tabs {
     "A wave takes minutes to spread, and whoever is still standing there counts.",
   )
 }
+
+test "the handbook tells of Never mind, and with whom it works" with test_tabs {
+  tab = open_page()
+  tab.click("Rules")
+  expect tab.has_text(
+    css("dialog"),
+    "If you've spoken to them before, Never mind or Escape backs out without spending the turn",
+  )
+}
