@@ -151,3 +151,16 @@ test "Escape doesn't end a first word, or take back what has been said" {
   wait(3s)
   expect tally(tab)[..2] == ["11.40", "4"]
 }
+
+test "a hint that was asked for is still showing after backing out, until the turn is spent" {
+  tab = step_outside(address: "/?day=2")
+  talk(tab, "Old Tom")
+  back_out(tab, "Old Tom")
+  expect tab.count(css(".counsel")) == 0
+  tab.click("Ask the head cashier for a hint")
+  hint = tab.texts(css(".counsel"))
+  back_out(tab, "Old Tom")
+  expect hint.size == 1 and tab.texts(css(".counsel")) == hint
+  talk(tab, "Old Tom")
+  expect tab.count(css(".counsel")) == 0
+}

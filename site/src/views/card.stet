@@ -113,6 +113,8 @@ view Replies(who: Who) {
     <button on.click={say(event, () => game.take_leave(none))}>"“{farewell}”"</button>
   </div>
   if game.morning.can_back_out() {
-    <button class="ghost never-mind" on.click={say(event, () => game.back_out())}>"Never mind"</button>
+    <button class="ghost never-mind" on.click={say(event, () => game.back_out())}>
+      "Never mind"
+    </button>
   }
 }

@@ -10,6 +10,9 @@ import ../words/speech { fact_line }
 import ./card { Card }
 
 pub view Desk() {
+  // The turn on which a hint was last asked for. It has to outlast a word that's backed out of.
+  var hinted_turn: Int? = none
+
   <aside id="desk" class="desk" aria-label="Your notebook" tabindex="-1">
     if game.morning.is_over() { <Noon/> }
     if game.chosen is some(who) {
@@ -24,7 +27,9 @@ pub view Desk() {
         {news(game.morning, minute)}
       }
     </p>
-    if game.morning.talking_to is none and not game.morning.is_over() { <Footer/> }
+    if game.morning.talking_to is none and not game.morning.is_over() {
+      <Footer hinted_turn={edit @hinted_turn}/>
+    }
   </aside>
 }
 
@@ -87,25 +92,25 @@ view Findings() {
 }
 
 // The head cashier's advice costs nothing, but after Monday it has to be asked for.
-view Counsel() {
-  var is_asked = game.address == :day(1)
+view Counsel(edit hinted_turn: Int?) {
+  live turn: Int = game.morning.deeds.size
   live advice = advice_for(game.morning)
 
-  if @is_asked {
+  if game.address == :day(1) or @hinted_turn == @turn {
     <p class="counsel"><b>"The head cashier whispers: "</b>{advice_line(@advice)}</p>
   } else {
-    <button class="link" on.click={@is_asked = true}>"Ask the head cashier for a hint"</button>
+    <button class="link" on.click={@hinted_turn = @turn}>"Ask the head cashier for a hint"</button>
   }
 }
 
-view Footer() {
+view Footer(edit hinted_turn: Int?) {
   live is_busy = not game.can_spend_turn
 
   <footer>
     if game.morning.is_clock_running() {
       <button class="link" on.click={game.skip_ahead()}>"Skip ahead"</button>
     } else {
-      <Counsel/>
+      <Counsel hinted_turn={edit @hinted_turn}/>
     }
     <button disabled={@is_busy or game.morning.has_announced()} on.click={game.announce()}>
       <Icon name={icons.megaphone}/>"Announce that the bank is sound"
