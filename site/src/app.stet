@@ -14,7 +14,12 @@ view Page() {
     Window.focus("card")
   }
 
-  <div class="page light" on.keydown.escape={back_out(event)}>
+  // Stet drops the second half of a double click on Never mind, but it would still take the focus.
+  fn keep_focus(event: PointerEvent) {
+    if event.click_count > 1 and game.has_just_backed_out { event.prevent_default() }
+  }
+
+  <div class="page light" on.keydown.escape={back_out(event)} on.mousedown={keep_focus(event)}>
     <Masthead/>
     if game.is_reading_paper {
       <Paper/>

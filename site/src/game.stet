@@ -40,6 +40,9 @@ pub var is_reading_paper = false
 // Whether the buttons that spend a turn can be pressed.
 pub live can_spend_turn = @morning.is_clerk_free() and not let_late_press_pass.running
 
+// Whether a double click on Never mind may still have its second half to come.
+pub live has_just_backed_out = let_double_click_pass.running
+
 // An address that has a day goes by it, even if it's a bad one.
 fn address_in(day: Text?, market: Text?) -> Address? {
   if day is some(number) { return Address.day(try Day.of(try number.to_int())) }
@@ -121,7 +124,16 @@ pub fn ask_to_speak_up() {
   @reply = speech.agreement
 }
 
-pub fn back_out() { @morning.back_out() }
+pub fn back_out() {
+  @morning.back_out()
+  let_double_click_pass()
+}
+
+action let_double_click_pass() {
+  restart if running
+
+  await sleep(reaction_time)
+}
 
 pub fn announce() {
   @morning.announce()
