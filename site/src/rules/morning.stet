@@ -257,8 +257,7 @@ pub proof fn backing_out_leaves_no_trace(before: Morning, who: Who) {
   }
 }
 
-spec fn after_backing_out(before: Morning, who: Who) -> Morning {
-  var morning = before
+fn after_backing_out(take morning: Morning, who: Who) -> Morning {
   morning.approach(who)
   morning.back_out()
   morning
