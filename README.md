@@ -53,7 +53,8 @@ The brief leaves a few things open, and this is how they're read here.
   and the morning ends as it would have otherwise, with the same paper. The card stays open with the
   focus, and a hint that was showing still is. With the handbook open, Escape only closes that, even if
   it's held down.
-- A **double click** that opens a conversation, or backs out of one, presses nothing else.
+- A **double click** that opens a conversation, or backs out of one, presses nothing else. Stet drops
+  the second press if it comes within half a second.
 - The doors open on the stroke of **noon**. Whoever is still standing there counts, even if a wave was
   about to reach them.
 - A person's **evidence** is their own scrap, and whatever the clerk has said to them.
@@ -98,6 +99,7 @@ These hold for any town and any way of playing it.
 | The reasons that are listed for someone's scales add up to the balance that they go by. | `reasons` | Their labels are tested. |
 | Whoever the news says has joined is in the queue, and whoever it says has left isn't. | `movers` | Its sentences, and that it leaves nobody out, are tested on examples. |
 | The clerk gets no more turns than the morning has, and the clock waits for each. Meeting someone takes a turn, and only a fact from someone who knew can be passed on. | `Morning` | The page's timer is tested. |
+| To have another word with someone and back out leaves the very same morning, with the same turns, time, queue, scales and record. Backing out works just in a conversation with someone on whom a turn has been spent, and otherwise changes nothing. | `Morning.back_out`, `backing_out_leaves_no_trace` | It starts at the call, and not at the button or the key. That the page's news and its paper are the same is tested. |
 | The outcome is calm just when only passengers are queuing, and a run just when the others are more than the till can pay. | `Morning.outcome` | The stars and the headline that it earns are tested. |
 | The hints use no secrets. Two market days, or two other mornings, get the same hint if they have the same notes, queue, people in the square, turns left and count of those who want their money. There's a note on just those who have been met, and of others' scraps it gives away only a fright's witness, or that there is none, and a fellow passenger. | `hints_use_no_secrets`, `note_on` | That a hint is any good is tested. |
 
@@ -133,6 +135,8 @@ On generated mornings, with every kind of turn:
 - That each arrow is routed from its cause to its move, clear of bystanders.
 - That a click on someone's figure, name or caption picks them, in the square and in the diagram.
   A word or a speaking up in the diagram has no scales, and isn't picked.
+- That backing out with everyone who has been met, on every turn, leaves the morning to end as it would
+  have.
 - That a hint can be taken and says what's so, and that the paper's figures match a plain count.
 
 On examples:
@@ -142,6 +146,8 @@ On examples:
   the page, and that a late press spends nothing.
 - Which morning an address opens, who is shown as speaking up, and that the paper's turns can be
   played from its printed words.
+- When Never mind is offered, what Escape does, where the focus goes, and that a double click does one
+  thing.
 - All that's drawn and printed. Page tests play Monday, and read back the queue, the scales, the paper
   and some pixels of both canvases, against answers that were worked out by hand. On Friday they look
   for every line, arrowhead and face of both diagrams. No test reads the lettering on a canvas.
@@ -161,4 +167,5 @@ A morning is tested with the sound on, but nobody has checked how it sounds.
 The page uses Stet's look, icons, dialog, tabs and zoomable. It leaves out extra/tree_view, since a
 person can have several causes and a tree gives each one parent, and extra/data_table, since the
 scales, the list of moves and the paper's turns are short sentences with nothing to sort. It leaves out
-tooltips because the card beside the square says the same, and works by touch.
+tooltips because the card beside the square says the same, and works by touch. It leaves out shortcuts,
+since Escape is the only key, and there's no list of commands to show.
