@@ -83,28 +83,33 @@ The brief leaves a few things open, and this is how they're read here.
 
 ### Proved
 
-These hold for any town and any way of playing it.
+These hold for any town and any way of playing it. All of the proofs share three limits:
 
-| Rule | Where | Where the proof stops |
+- **They stop short of the page.** Its buttons, keys and timer, and all that it draws and prints, are
+  only tested. So the names and numbers behind the news, the scales and the diagram are proved as far
+  as the table says, but not how they are shown, or the stars and headline that a morning earns.
+- **They take the weights, and who can see whom, as given.** It's only tested that the weights are
+  those in the handbook, and that nobody watches themselves, or watches anyone twice.
+- **They say nothing of a call that panics.** Indexes and sums that aren't proved safe are checked as
+  the page runs.
+
+| Rule | Where | What else isn't proved |
 |-|-|-|
-| Every decision is made from that person's own scrap, all that they had heard by then, and what the people they can see had done by then. They queue just when that adds up to more than nothing. | `Square`, `is_sound`, `Square.pass_minute`, `favour_queuing` | It takes the weights and the lists of who can see whom as given. |
-| Someone has heard a fact just when the clerk spent a turn on telling it to them, and the announcement just when they had arrived by the turn on which it was made. Each word counts once. | `Morning`, `Square` | It starts at the call of `take_leave` or `announce`, and not at the button. |
-| A speaker counts their respect against queuing, with just those who can see them, and in place of having given up. That lasts from the asking until they next join the queue. Asking changes nobody's scrap, or what they have heard. | `Sighting.weight`, `sightings`, `ongoing_speech`, `Square.grounds_of`, `Square.speak_up` | It counts once for each time that the speaker is on the list of whom someone can see. That no list has anyone twice, or has its owner, is tested. |
-| Someone speaks up just when the clerk spends a turn on asking them. The request works just when they are outside the queue and aren't speaking up already. | `Morning`, `Morning.ask_to_speak_up` | That the button is offered just then is tested. |
-| If someone wary comes before noon with a fright that had no witness, and watches one person at most, then no way of playing gets two stars unless somebody speaks up. | `two_stars_take_a_speaker` | That every market day has such a person is tested, on all 999. |
-| Nobody decides twice running on the same grounds. In each minute, everyone who is here thinks again, unless at some point in it their grounds were those that they last decided on. | `is_sound`, `Square.pass_minute` | What changes during a minute may wait for the next, so a wave can still be spreading at noon. |
-| No decision, deed or speaking up is ever changed or struck out, and nobody's scrap or sight changes. | `Square`, `Morning` | Starting again makes a new morning. |
-| The queue holds just those whose last move was to join it, each once, in the order in which they last joined. From one minute to the next nobody is overtaken. | `Queue`, `Square`, `Square.pass_minute` | Where they stand in the picture is tested. |
-| The diagram's layout has an arrow for each word, move or speaking up that was among the grounds of a decision to join or leave and weighed the way that it went, and for nothing else. A move or a speaking up came first, and was by someone in sight who hadn't gone back on it. Someone who would have come anyway gets no arrows. | `influences`, `Chart.new` | It says which arrows there are. Their routes and their drawing are tested. |
-| The reasons that are listed for someone's scales add up to the balance that they go by. | `reasons` | Their labels are tested. |
-| Whoever the news says has joined is in the queue, and whoever it says has left isn't. | `movers` | Its sentences, and that it leaves nobody out, are tested on examples. |
-| The clerk gets no more turns than the morning has, and the clock waits for each. Meeting someone takes a turn, and only a fact from someone who knew can be passed on. | `Morning` | The page's timer is tested. |
-| To have another word with someone and back out leaves the very same morning, with the same turns, time, queue, scales and record. Backing out works just in a conversation with someone on whom a turn has been spent, and otherwise changes nothing. | `Morning.back_out`, `backing_out_leaves_no_trace` | It starts at the call, and not at the button or the key. That the page's news and its paper are the same is tested. |
-| The outcome is calm just when only passengers are queuing, and a run just when the others are more than the till can pay. | `Morning.outcome` | The stars and the headline that it earns are tested. |
-| The hints use no secrets. Two market days, or two other mornings, get the same hint if they have the same notes, queue, people in the square, turns left and count of those who want their money. There's a note on just those who have been met, and of others' scraps it gives away only a fright's witness, or that there is none, and a fellow passenger. | `hints_use_no_secrets`, `note_on` | That a hint is any good is tested. |
-
-A proof says nothing of a call that panics. Indexes and sums that aren't proved safe are checked as the
-page runs.
+| People decide from their own scrap, all that they have heard, and what those they can see have done. They choose to queue just when that adds up to more than nothing. | `Square`, `is_sound`, `Square.pass_minute`, `favour_queuing` | |
+| People think again only when their evidence, or what they see, has changed. If a change lasts, they think again by the end of the next minute. | `is_sound`, `Square.pass_minute` | A wave can still be spreading at noon. |
+| A fact is heard by just those whom the clerk spent a turn on telling. The announcement is heard by just those who had arrived when it was made. Nothing that's heard counts twice. | `Morning`, `Square` | |
+| Someone speaks up just when the clerk spends a turn on asking them. They can be asked just when they are outside the queue and aren't speaking up already. | `Morning`, `Morning.ask_to_speak_up` | |
+| Those who can see a speaker, and nobody else, count the speaker's respect against queuing, in place of the 1 for giving up. That lasts until the speaker joins the queue. Asking changes nobody's evidence. | `Sighting.weight`, `sightings`, `ongoing_speech`, `Square.grounds_of`, `Square.speak_up` | |
+| Somebody has to speak up for two stars, if the town has a wary person who comes before noon, had a fright with no witness, and watches one person at most. | `two_stars_take_a_speaker` | That every market day has such a person is tested, on all 999. |
+| Within a morning, no decision, spent turn or speaking up is ever changed or struck out. Nor does anyone's scrap change, or whom they can see. | `Square`, `Morning` | |
+| The queue holds just those who have joined and not since left, each once, in the order in which they last joined. Nobody is overtaken. | `Queue`, `Square`, `Square.pass_minute` | |
+| The diagram has an arrow for each word, move or speaking up that weighed on the winning side of a decision to join or leave, and for nothing else. An arrow from a person is for something that they had already done, in sight, and hadn't gone back on. Someone who would have come anyway gets no arrows. | `influences`, `Chart.new` | Only the choice of arrows is proved. Their routes, and the list of moves below them, are tested. |
+| The reasons on a pair of scales add up to the balance that's shown under them. | `reasons` | That a card's scales hold what that person has really heard and seen is tested. |
+| Whoever the news says has joined is in the queue, and whoever it says has left isn't. | `movers` | That it leaves nobody out is tested on examples. |
+| The clerk gets no more turns than the morning has, and the clock waits for each. Meeting someone takes a turn. A fact can be passed on only after meeting someone who knew it. | `Morning` | That "Wait 5 minutes" spends just one turn is tested. |
+| Having another word and backing out changes nothing: the turns, time, queue, scales and record are as they were. The clerk can back out just when a turn has already been spent on that person. | `Morning.back_out`, `backing_out_leaves_no_trace` | |
+| The morning is calm just when only passengers are queuing. It's a run just when the others in the queue are more than the till can pay. | `Morning.outcome` | |
+| The hints use no secrets. A hint depends only on the clerk's notes, the queue, who is in the square, how many want their money, the turns left, and whether it's a market day. There's a note on just those who have been met. Any witness or fellow passenger that it names really is one, and if it says that a fright had no witness, that's so. | `hints_use_no_secrets`, `note_on` | It isn't proved that the rest of a note, on what that person has heard and seen, is right and gives away no secret. That's tested on examples. That a hint is any good is tested too. |
 
 ### Checked as a morning is dealt
 
