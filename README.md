@@ -13,15 +13,6 @@ one has been tried only in Chromium.
     stet prove
     stet release        # writes the site to site/dist
 
-## A question for the owner
-
-- **Should "Never mind" be offered in a first word with someone?** It was asked for in every
-  conversation, and is offered only with someone on whom a turn has already been spent. A first word
-  shows all that they know as soon as it opens, so to back out of it would let the clerk question the
-  whole square for nothing, against the rule that meeting someone takes a turn. So a slip of the thumb
-  on "Have a word" still costs one. To forgive that too, a first word could begin with a greeting
-  that gives nothing away, at the price of one more press for each stranger.
-
 ## How to play
 
 Watch the queue form, and notice who looks at whom. Then pick someone, in the picture or from the
@@ -48,11 +39,11 @@ The brief leaves a few things open, and this is how they're read here.
   scales don't change. Whoever can see them counts their respect against queuing, once, in place of
   any 1 for giving up. It lasts until the speaker joins the queue. If they leave again they have
   merely given up, and can be asked again.
-- **Meeting someone takes a turn**, so a first word can't be backed out of. Any later one can, until
-  the clerk has chosen what to say. **Backing out** spends no turn and puts nothing on anyone's scales,
-  and the morning ends as it would have otherwise, with the same paper. The card stays open with the
-  focus, and a hint that was showing still is. With the handbook open, Escape only closes that, even if
-  it's held down.
+- **Meeting someone takes a turn**, so a first word can't be backed out of, and has no greeting before
+  it. A later word can, until the clerk has chosen what to say. **Backing out** spends no turn and puts
+  nothing on anyone's scales, and the morning ends as it would have otherwise, with the same paper. The
+  card stays open with the focus, and a hint that was showing still is. With the handbook open, Escape
+  only closes that, even if it's held down.
 - A **double click** that opens a conversation, or backs out of one, presses nothing else. Stet drops
   the second press if it comes within half a second.
 - The doors open on the stroke of **noon**. Whoever is still standing there counts, even if a wave was
