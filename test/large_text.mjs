@@ -1,0 +1,53 @@
+#!/usr/bin/env node
+// The page with the browser's font size at up to 24 pixels, which its settings call "Very large".
+import assert from "node:assert/strict";
+import { withTab } from "./support/chromium.mjs";
+
+// Each piece of text inside `selector` that's cut off, or that takes scrolling sideways to read.
+function textCutOff(selector) {
+  const cut = [];
+  const walker = document.createTreeWalker(document.querySelector(selector), NodeFilter.SHOW_TEXT);
+  while (walker.nextNode()) {
+    const { data, parentElement } = walker.currentNode;
+    if (!data.trim() || !parentElement.checkVisibility() || parentElement.closest(".sr-only")) continue;
+    const range = new Range();
+    range.selectNodeContents(walker.currentNode);
+    const text = range.getBoundingClientRect();
+    let isWhole = text.left >= 0 && text.right <= document.documentElement.clientWidth;
+    for (let holder = parentElement; holder; holder = holder.parentElement) {
+      const { overflowX, overflowY } = getComputedStyle(holder), box = holder.getBoundingClientRect();
+      if (overflowX !== "visible") isWhole &&= text.left >= box.left && text.right <= box.right;
+      if (/hidden|clip/.test(overflowY)) isWhole &&= text.top >= box.top && text.bottom <= box.bottom;
+    }
+    if (!isWhole) cut.push(data);
+  }
+  const { scrollWidth, clientWidth } = document.documentElement;
+  return scrollWidth > clientWidth ? [...cut, "(the page scrolls sideways)"] : cut;
+}
+
+const faults = [];
+
+async function expectWhole(tab, selector, screen) {
+  const cut = await tab.run(textCutOff, selector);
+  if (cut.length > 0) faults.push(`${screen}, these are cut off: ${cut.join(" | ")}`);
+}
+
+async function tuesdaysTally(tab) {
+  await tab.visit("/?day=2");
+  await tab.skipAhead();
+  await tab.press("Wait 5 minutes");
+  await tab.skipAhead();
+  for (const fontSize of [24, 20, 16]) {
+    for (const width of [1920, 1280, 1024, 390, 360, 320]) {
+      await tab.setWindow(width, 720, fontSize);
+      assert.deepEqual(
+        await tab.run(() => [...document.querySelectorAll(".tally :is(dt, dd)")].map((part) => part.innerText)),
+        ["Time", "11.40", "Turns left", "4", "Want their money", "11", "The till can pay", "2"],
+      );
+      await expectWhole(tab, ".tally", `In Tuesday's tally, ${width} wide with ${fontSize}px text`);
+    }
+  }
+}
+
+await withTab(tuesdaysTally);
+assert.equal(faults.length, 0, faults.join("\n"));
