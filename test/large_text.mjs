@@ -49,5 +49,43 @@ async function tuesdaysTally(tab) {
   }
 }
 
-await withTab(tuesdaysTally);
+// The widths include both sides of each change of layout.
+async function expectWholeAtAnySize(tab, screen) {
+  for (const fontSize of [16, 18, 20, 22, 24]) {
+    for (const width of [320, 359, 360, 390, 560, 561, 860, 861, 1280, 1920]) {
+      await tab.setWindow(width, 720, fontSize);
+      await expectWhole(tab, "body", `${screen}, ${width} wide with ${fontSize}px text`);
+    }
+  }
+}
+
+async function everyScreen(tab) {
+  await tab.visit("/?market=999");
+  await tab.skipAhead();
+  await expectWholeAtAnySize(tab, "As the clerk comes out");
+
+  await tab.press("Aunt Maud");
+  await tab.press("Have a word");
+  await expectWholeAtAnySize(tab, "In a conversation");
+
+  await tab.press("Good morning, then.");
+  await tab.skipAhead();
+  await tab.press("Wait until noon");
+  await tab.skipAhead();
+  await expectWholeAtAnySize(tab, "At noon");
+
+  await tab.press("Read the evening paper");
+  await tab.press("Aunt Maud because of");
+  await tab.press("What would have done it");
+  await tab.until(() => document.getAnimations().length === 0);
+  await expectWholeAtAnySize(tab, "In the paper");
+
+  await tab.press("Rules");
+  await expectWholeAtAnySize(tab, "In the handbook");
+}
+
+await withTab(async (tab) => {
+  await tuesdaysTally(tab);
+  await everyScreen(tab);
+});
 assert.equal(faults.length, 0, faults.join("\n"));
