@@ -10,6 +10,7 @@ one has been tried only in Chromium.
 
     stet run --watch    # serves it at http://127.0.0.1:8080
     stet test           # needs Node 22.15 or later, and Chromium
+    stet test --scripts # also runs test/, which tries the built site with large text
     stet prove
     stet release        # writes the site to site/dist
 
@@ -67,6 +68,8 @@ The brief leaves a few things open, and this is how they're read here.
 - **What would have done it** is a list of turns that get two stars, if any others are spent waiting.
   It depends on the town alone. On a quarter to three quarters of market days, it has Aunt Maud
   speak up.
+- The **tally** shows its four labels and figures whole, at font sizes from 16 to 24 pixels, in any
+  window from 320 wide.
 - An **address** keeps its town. A change to the dealer, the weights or the hints can break that, so
   make one only on purpose. Days 1436, 2786, 4038, 4121, 7596, 7826, 8065 and 8620 have been dealt
   again once, because a late announcement won them. A bad number gives Monday. An address that has a
@@ -140,6 +143,7 @@ On examples:
 - That the weights are those in the handbook, and that each weekday keeps its best stars.
 - That the page fits a window 320 pixels wide, that the paper's buttons start a morning at the top of
   the page, and that a late press spends nothing.
+- That no text is cut off, on five screens, at five font sizes from 16 to 24 pixels and ten widths.
 - Which morning an address opens, who is shown as speaking up, and that the paper's turns can be
   played from its printed words.
 - When Never mind is offered, what Escape does, where the focus goes, and that a double click does one
