@@ -2,21 +2,21 @@ import test_tabs { BrowserTab, css, wait }
 import ../helpers { read_paper, step_outside, talk }
 import ../picture/point { Point }
 import ../rules/cast { Who }
-import ../rules/monday
+import ../rules/days { Day, setup_for }
 import ../rules/morning { Morning }
 
 with test_tabs
 
 const canvas = "#diagram"
 
-// Where Monday's diagram puts someone, moved by `offset`, in pixels from the canvas's corner.
-fn spot(tab: BrowserTab, who: Who, offset: Point = Point {}) -> Point {
-  var morning = Morning(monday.setup())
+// Where a day's diagram puts someone, moved by `offset`, in pixels from the canvas's corner.
+fn spot(tab: BrowserTab, who: Who, offset: Point = Point {}, day: Day = 1) -> Point {
+  var morning = Morning(setup_for(day))
   morning.pass_time()
   chart = Chart(morning.square, :joined)
   move =
     morning.square.record.find_where(decision => decision.who() == who and decision.step == :joined)
-  (chart.nodes[:move(move else panic("they join on Monday"))] + offset)
+  (chart.nodes[:move(move else panic("they join on that day"))] + offset)
     * (tab.bounding_box(css(canvas)).width / chart.width)
 }
 
@@ -103,4 +103,30 @@ test "a click finds the right person when the diagram is zoomed in" {
   tab.pointer_down()
   tab.pointer_up()
   expect tab.texts(css(".mind > h3")) == ["Mr Crumb, at 11.11"]
+}
+
+test "a click anywhere on Dr Okafor's name shows the scales, and only the buttons zoom" {
+  set_time_limit(120s)
+  tab = step_outside(address: "/?day=2")
+  tab.resize(each(1280, 1024, 1920), 800)
+  read_paper(tab)
+  width = tab.bounding_box(css(canvas)).width
+  for across in [-27.0, 0.0, 27.0] {
+    name = spot(tab, :okafor, offset: point(across, 37.0), day: 2)
+    tab.point_at(css(canvas), name.x, name.y)
+    tab.pointer_down()
+    tab.pointer_up()
+    wait(1s)
+    expect tab.texts(css(".mind > h3")) == ["Dr Okafor, at 11.16"]
+    expect tab.bounding_box(css(canvas)).width == width
+    tab.click(css("#moves [aria-pressed=true]"))
+  }
+
+  for (button, scale) in [
+    ("Zoom in", 2.0), ("Zoom in", 4.0), ("Zoom out", 2.0), ("Show all", 1.0),
+  ] {
+    tab.click(button)
+    wait(1s)
+    expect (tab.bounding_box(css(canvas)).width - scale * width).abs() < 1.0
+  }
 }
