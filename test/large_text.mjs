@@ -25,11 +25,22 @@ function textCutOff(selector) {
   return scrollWidth > clientWidth ? [...cut, "(the page scrolls sideways)"] : cut;
 }
 
+function buttonsOverDiagram() {
+  const diagram = document.querySelector("#diagram")?.getBoundingClientRect();
+  if (!diagram) return [];
+  return [...document.querySelectorAll(".paper button")].filter((button) => {
+    const { left, right, top, bottom } = button.getBoundingClientRect();
+    return left < diagram.right && right > diagram.left && top < diagram.bottom && bottom > diagram.top;
+  }).map((button) => button.ariaLabel ?? button.textContent);
+}
+
 const faults = [];
 
 async function expectWhole(tab, selector, screen) {
   const cut = await tab.run(textCutOff, selector);
   if (cut.length > 0) faults.push(`${screen}, these are cut off: ${cut.join(" | ")}`);
+  const covering = await tab.run(buttonsOverDiagram);
+  if (covering.length > 0) faults.push(`${screen}, these cover the diagram: ${covering.join(" | ")}`);
 }
 
 async function tuesdaysTally(tab) {

@@ -1,4 +1,4 @@
-import test_tabs { BrowserTab, css, wait }
+import test_tabs { BoundingBox, BrowserTab, css, wait }
 import ../helpers { read_paper, step_outside, talk }
 import ../picture/point { Point }
 import ../rules/cast { Who }
@@ -128,5 +128,27 @@ test "a click anywhere on Dr Okafor's name shows the scales, and only the button
     tab.click(button)
     wait(1s)
     expect (tab.bounding_box(css(canvas)).width - scale * width).abs() < 1.0
+  }
+}
+
+fn overlap(one: BoundingBox, other: BoundingBox) -> Bool {
+  max(one.x, other.x) < min(one.x + one.width, other.x + other.width)
+    and max(one.y, other.y) < min(one.y + one.height, other.y + other.height)
+}
+
+// Some morning has a face or a caption in any corner, so the whole canvas has to be clear.
+test "no button lies over either diagram, at any width" {
+  set_time_limit(120s)
+  tab = step_outside()
+  talk(tab, "Miss Wren")
+  talk(tab, "Aunt Maud", words: "It's only a queue for the bus.")
+  read_paper(tab)
+  for step in Step.all {
+    tab.click("Who {step.name} because of whom")
+    for width in [320, 375, 600, 860, 861, 1024, 1280, 1920] {
+      tab.resize(width, 800)
+      diagram = tab.bounding_box(css(canvas))
+      expect tab.bounding_boxes(css("button")).filter(button => overlap(button, diagram)) == []
+    }
   }
 }
