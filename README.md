@@ -70,6 +70,7 @@ The brief leaves a few things open, and this is how they're read here.
   speak up.
 - The **tally** shows its four labels and figures whole, at font sizes from 16 to 24 pixels, in any
   window from 320 wide.
+- The **zoom buttons** have a strip of their own, and cover nothing of a diagram until it's zoomed.
 - An **address** keeps its town. A change to the dealer, the weights or the hints can break that, so
   make one only on purpose. Days 1436, 2786, 4038, 4121, 7596, 7826, 8065 and 8620 have been dealt
   again once, because a late announcement won them. A bad number gives Monday. An address that has a
@@ -144,6 +145,7 @@ On examples:
 - That the page fits a window 320 pixels wide, that the paper's buttons start a morning at the top of
   the page, and that a late press spends nothing.
 - That no text is cut off, on five screens, at five font sizes from 16 to 24 pixels and ten widths.
+  Also that no button lies over a diagram.
 - Which morning an address opens, who is shown as speaking up, and that the paper's turns can be
   played from its printed words.
 - When Never mind is offered, what Escape does, where the focus goes, and that a double click does one

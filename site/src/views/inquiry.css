@@ -6,6 +6,9 @@
 /* The frame shrinks to its picture, so the canvas needs a width that doesn't follow its pixels. */
 #diagram { display: block; width: 1200px; max-width: 100%; }
 
+/* This leaves the zoom buttons a strip of their own. They grow with the browser's font size. */
+[role="presentation"] { padding-bottom: 2.75rem; }
+
 .findings {
   display: grid;
   grid-template-columns: minmax(0, 1fr) 290px;
@@ -51,7 +54,4 @@ li button[aria-pressed="true"] { background: var(--gold); }
   .mind, .mind-to-come { position: static; grid-area: 2 / 1; }
   li button { padding-block: 7px; }
   .inquiry :global([role="tab"]) { flex: 1; height: auto; padding: 8px; line-height: 1.2; }
-
-  /* This leaves the zoom buttons a strip of their own. */
-  [role="presentation"] { padding-bottom: 44px; }
 }
