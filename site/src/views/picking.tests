@@ -30,3 +30,25 @@ test "on a phone, the last move and the first each show with their scales, by to
     expect is_in_window(tab, line, 667) and tab.is_focused(line)
   }
 }
+
+// The lowest windows have room for the scales but not their line, or not even for the scales.
+test "whichever line is picked, at either edge of any window, as much shows as there's room for" {
+  set_time_limit(4m)
+  (width, height) = each((320, 568), (820, 600), (1280, 400), (667, 230), (1024, 170), (568, 170))
+  tab = open_paper("/?market=7", width, height)
+  lines = tab.texts(css("#moves button"))
+  for (at, is_at_top) in [
+    (15, true), (0, false), (8, true), (9, true), (7, false), (15, false), (0, true),
+  ] {
+    line = lines[at]
+    tab.hover(line)
+    box = tab.bounding_box(line)
+    tab.scroll_by(line, 0.0, box.y - if is_at_top { 0.0 } else { F64(height) - box.height })
+    tab.click(line)
+
+    scales = tab.bounding_box(css(".mind"))
+    expect is_in_window(tab, css(".mind > h3"), height) and tab.is_focused(line)
+    if scales.height <= F64(height) { expect is_in_window(tab, css(".scales"), height) }
+    if scales.height + box.height <= F64(height) { expect is_in_window(tab, line, height) }
+  }
+}
