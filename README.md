@@ -71,6 +71,9 @@ The brief leaves a few things open, and this is how they're read here.
 - The **tally** shows its four labels and figures whole, at font sizes from 16 to 24 pixels, in any
   window from 320 wide.
 - The **zoom buttons** have a strip of their own, and cover nothing of a diagram until it's zoomed.
+- **Picking a line** in the list of moves scrolls just enough to show it and its scales, and it keeps the
+  focus. If they can't both fit, the scales come first, from their heading. In a window up to 860 pixels
+  wide, they open under the line. Picking in the diagram opens them under that, and doesn't scroll.
 - An **address** keeps its town. A change to the dealer, the weights or the hints can break that, so
   make one only on purpose. Days 1436, 2786, 4038, 4121, 7596, 7826, 8065 and 8620 have been dealt
   again once, because a late announcement won them. A bad number gives Monday. An address that has a
@@ -146,6 +149,7 @@ On examples:
   the page, and that a late press spends nothing.
 - That no text is cut off, on five screens, at five font sizes from 16 to 24 pixels and ten widths.
   Also that no button lies over a diagram.
+- What shows of a picked line and its scales, in seven windows.
 - Which morning an address opens, who is shown as speaking up, and that the paper's turns can be
   played from its printed words.
 - When Never mind is offered, what Escape does, where the focus goes, and that a double click does one

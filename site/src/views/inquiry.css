@@ -16,10 +16,14 @@
   gap: 10px 22px;
 }
 
+/* The browser scrolls by whole pixels, and would leave a sliver of these outside the window. */
+li button, .mind { scroll-margin-block: 1px; }
+
 /* The scales stay in sight beside a diagram that's taller than the window. */
 .mind, .mind-to-come {
   position: sticky;
   top: 12px;
+  scroll-margin-top: 12px;
   grid-area: 1 / 2 / 3;
   padding: 12px;
   border: 1px solid var(--ink);
@@ -49,9 +53,13 @@ li button[aria-pressed="true"] { background: var(--gold); }
 .aside { font-style: italic; text-align: center; }
 .mind { display: grid; gap: 4px; font-size: 0.9rem; }
 
+/* inquiry.stet goes by this width too. */
 @media (max-width: 860px) {
   .findings { grid-template-columns: minmax(0, 1fr); }
-  .mind, .mind-to-come { position: static; grid-area: 2 / 1; }
+  .mind, .mind-to-come { position: static; scroll-margin-top: 1px; grid-area: 2 / 1; }
+
+  /* Scales that open in the list would push its lines from one column to the other. */
+  ol { columns: auto; }
   li button { padding-block: 7px; }
   .inquiry :global([role="tab"]) { flex: 1; height: auto; padding: 8px; line-height: 1.2; }
 }

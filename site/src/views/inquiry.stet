@@ -17,6 +17,9 @@ import ./scales { Scales }
 // The canvas has this many times the pixels that it needs, so that it stays sharp when zoomed.
 const sharpness = 2.0
 
+// In such a window, inquiry.css has no column for the scales.
+const narrow_window = "(max-width: 860px)"
+
 pub view Inquiry() {
   var step = Step.joined
 
@@ -36,9 +39,29 @@ pub view Inquiry() {
 
 view Findings(step: Step) {
   var chosen: Int? = none
+  var is_chosen_from_list = false
+  var is_narrow = Window.matches_media(narrow_window)
   live record = game.morning.square.record
   live chart = Chart(game.morning.square, step)
   live links = @chart.arrows.map(arrow => arrow.influence)
+
+  // With no room beside them, the scales go under whatever was picked, the diagram or a line.
+  live are_scales_in_list = @is_narrow and @is_chosen_from_list
+
+  task follow_width {
+    loop {
+      await Window.wait_for(["resize"])
+      @is_narrow = Window.matches_media(narrow_window)
+    }
+  }
+
+  fn pick_line(move: Int) {
+    @chosen = if @chosen == move { none } else { move }
+    @is_chosen_from_list = true
+
+    // Each scrolls no further than it must, so where they can't all fit, the later ones win.
+    for id in ["move-{move}", "mind", "mind-heading"] { Window.scroll_into_view(id) }
+  }
 
   if @chart.nodes.is_empty() {
     <p class="aside">"Nobody {step.name} the queue."</p>
@@ -46,23 +69,33 @@ view Findings(step: Step) {
   }
 
   <div class="findings">
-    <Diagram chart={@chart} step={step} chosen={edit @chosen}/>
+    <Diagram
+      chart={@chart}
+      step={step}
+      chosen={@chosen}
+      on.pick={
+        @chosen = value
+        @is_chosen_from_list = false
+      }
+    />
     <ol id="moves">
       for move, decision in @record key move {
         if decision.step != step { continue }
         <li>
           <button
+            id="move-{move}"
             class="plain"
             aria-pressed={@chosen == move}
-            on.click={@chosen = if @chosen == move { none } else { move }}
+            on.click={pick_line(move)}
           >
             "{clock_time(decision.seen_at())} " <b>{decision.who().title}</b>
             " {because(game.morning.square, @links, move)}"
           </button>
+          if @chosen == move and @are_scales_in_list { <Mind decision={decision}/> }
         </li>
       }
     </ol>
-    if @chosen is some(move) {
+    if @chosen is some(move) and not @are_scales_in_list {
       <Mind decision={@record[move]}/>
     } else {
       <p class="aside mind-to-come">
@@ -72,15 +105,15 @@ view Findings(step: Step) {
   </div>
 }
 
-view Diagram(chart: Chart, step: Step, edit chosen: Int?) {
+view Diagram(chart: Chart, step: Step, chosen: Int?, on.pick: Int?) {
   task paint {
-    restart on @chosen
+    restart on chosen
 
     loop {
       await next_draw()
       canvas = document.element("canvas#diagram")
       pen = fitted_pen(canvas, chart.width, chart.height, sharpness: sharpness) else return
-      draw_diagram(pen, chart, game.morning.square, step, @chosen)
+      draw_diagram(pen, chart, game.morning.square, step, chosen)
       await Window.wait_for(["resize"])
     }
   }
@@ -89,7 +122,7 @@ view Diagram(chart: Chart, step: Step, edit chosen: Int?) {
     // The list below does the same for a keyboard.
     <div
       role="presentation"
-      on.click={@chosen = chart.move_near(point(event.x, event.y) * (chart.width / event.width))}
+      on.click={on.pick(chart.move_near(point(event.x, event.y) * (chart.width / event.width)))}
     >
       <canvas
         id="diagram"
@@ -102,8 +135,8 @@ view Diagram(chart: Chart, step: Step, edit chosen: Int?) {
 }
 
 view Mind(decision: Decision) {
-  <div class="mind">
-    <h3>"{decision.who().title}, at {clock_time(decision.seen_at())}"</h3>
+  <div id="mind" class="mind">
+    <h3 id="mind-heading">"{decision.who().title}, at {clock_time(decision.seen_at())}"</h3>
     <p><i>"“{scrap_line(decision.grounds.scrap)}”"</i></p>
     <Scales grounds={decision.grounds}/>
   </div>

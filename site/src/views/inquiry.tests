@@ -84,6 +84,27 @@ test "picking someone in the diagram shows their scales as they were, and fades 
   expect tab.texts(css(".mind .against li")) == ["Own hunch −1", "Told of the bus −2"]
 }
 
+test "the scales open under the line or the diagram on a phone, and beside them where there's room" {
+  tab = step_outside()
+  tab.resize(375, 667)
+  read_paper(tab)
+  line = "11.26 Old Tom because of Colonel Brace"
+  tab.click(line)
+  expect tab.bounding_box(css(".mind")).y > tab.bounding_box(line).y
+
+  tab.resize(1024, 667)
+  list = tab.bounding_box(css("#moves"))
+  expect tab.bounding_box(css(".mind")).x > list.x + list.width
+
+  tab.resize(375, 667)
+  plum = spot(tab, :plum)
+  tab.point_at(css(canvas), plum.x, plum.y)
+  tab.pointer_down()
+  tab.pointer_up()
+  expect tab.texts(css(".mind > h3")) == ["Canon Plum, at 11.18"]
+  expect tab.bounding_box(css(".mind")).y < tab.bounding_box(css("#moves")).y
+}
+
 test "leaving the paper with someone picked starts the next morning cleanly" {
   tab = step_outside()
   read_paper(tab)
