@@ -1,5 +1,5 @@
-import test_tabs { css, wait }
-import ../helpers { follow_lesson, read_lesson, read_paper, step_outside, talk, tally }
+import test_tabs { BrowserTab, css, wait }
+import ../helpers { follow_lesson, open_page, read_lesson, read_paper, step_outside, talk, tally }
 
 with test_tabs
 
@@ -61,6 +61,41 @@ test "however a morning is begun from the foot of the paper, it starts at the to
   if way == "onward and back" { tab.back() }
   wait(1s)
   expect tab.count(css("#square")) == 1 and tab.bounding_box(css("h1")).y >= 0.0
+}
+
+fn scroll_to_foot(tab: BrowserTab) {
+  tab.scroll_by(css("h1"), 0.0, 10000.0)
+  wait(1s)
+  expect tab.bounding_box(css("h1")).y < -100.0
+}
+
+// The browser's old place can be put back late, or again and again, so this looks for a while.
+fn expect_start_at_top(tab: BrowserTab, address: Str) {
+  expect tab.address() == address and tally(tab)[0] == "11.00"
+  for _ in 0..4 {
+    expect tab.bounding_box(css(".page")).y == 0.0
+    wait(500ms)
+  }
+}
+
+test "Back, Forward and a reload each start a morning at the top of the page" {
+  set_time_limit(120s)
+  tab = open_page(address: "/?day=2")
+  tab.resize(375, 553)
+  tab.click("Wednesday")
+  tab.click("Skip ahead")
+  read_paper(tab)
+  scroll_to_foot(tab)
+  tab.back()
+  expect_start_at_top(tab, "/?day=2")
+  tab.forward()
+  expect_start_at_top(tab, "/?day=3")
+
+  tab.click("Skip ahead")
+  read_paper(tab)
+  scroll_to_foot(tab)
+  tab.reload()
+  expect_start_at_top(tab, "/?day=3")
 }
 
 test "the tally isn't cut off on the narrowest phone" {
