@@ -98,6 +98,54 @@ test "Back, Forward and a reload each start a morning at the top of the page" {
   expect_start_at_top(tab, "/?day=3")
 }
 
+type Way = back | forward | reload | try_again | next_morning
+
+// Every morning is left at the foot of the page, so each step of the history has a place to put
+// back.
+test "however a morning is come to, it starts at the top, and the history is as it was left" {
+  set_time_limit(4m)
+  (first, is_left_at_paper) =
+    each(("/", true), ("/?day=1&from=a+friend", false), (`/?day=1&from=\#desk`, false))
+  tab = open_page(address: first)
+  tab.resize(375, 553)
+  var history: List<Text> = [tab.address()], at = 0
+  expect_start_at_top(tab, history[at])
+  for way in [
+    Way.reload,
+    :next_morning,
+    :back,
+    :forward,
+    :try_again,
+    :reload,
+    :back,
+    :reload,
+    :forward,
+  ] {
+    tab.click("Skip ahead")
+    if is_left_at_paper or way is :try_again | :next_morning { read_paper(tab) }
+    scroll_to_foot(tab)
+    match way {
+      :back => {
+        tab.back()
+        at -= 1
+      }
+      :forward => {
+        tab.forward()
+        at += 1
+      }
+      :reload => tab.reload()
+      :try_again => tab.click("Try this morning again")
+      :next_morning => {
+        tab.click("On to Tuesday")
+        history.push("/?day=2")
+        at += 1
+      }
+    }
+
+    expect_start_at_top(tab, history[at])
+  }
+}
+
 test "the tally isn't cut off on the narrowest phone" {
   tab = step_outside()
   tab.resize(320, 568)
