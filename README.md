@@ -68,6 +68,8 @@ The brief leaves a few things open, and this is how they're read here.
 - **What would have done it** is a list of turns that get two stars, if any others are spent waiting.
   It depends on the town alone. On a quarter to three quarters of market days, it has Aunt Maud
   speak up.
+- A morning **starts at the top** of the page, even after Back, Forward or a reload. A `#fragment` is
+  dropped from its address.
 - The **tally** shows its four labels and figures whole, at font sizes from 16 to 24 pixels, in any
   window from 320 wide.
 - The **zoom buttons** have a strip of their own, and cover nothing of a diagram until it's zoomed.
@@ -145,8 +147,8 @@ On generated mornings, with every kind of turn:
 On examples:
 
 - That the weights are those in the handbook, and that each weekday keeps its best stars.
-- That the page fits a window 320 pixels wide, that the paper's buttons start a morning at the top of
-  the page, and that a late press spends nothing.
+- That the page fits a window 320 pixels wide, and that a late press spends nothing.
+- That a morning starts at the top of the page after the paper's buttons, Back, Forward or a reload.
 - That no text is cut off, on five screens, at five font sizes from 16 to 24 pixels and ten widths.
   Also that no button lies over a diagram.
 - What shows of a picked line and its scales, in seven windows.

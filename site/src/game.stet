@@ -1,5 +1,4 @@
 // The morning that's being played, and the clock that drives it.
-import browser
 import router
 import ./progress
 import ./rules/cast { Who }
@@ -53,6 +52,17 @@ task follow_address {
   restart on @address
 
   start_again()
+  await next_draw()
+  forget_old_place()
+}
+
+// After Back, Forward or a reload, the router keeps scrolling to where the address was left,
+// whatever Window.scroll does. A push ends that, and goes to the top, unless there's a fragment.
+// It adds no step to the history if it's to the address that's showing, hence the replace.
+fn forget_old_place() {
+  here = Href.on_this_site(router.url.cut('#').0) else router.with_current_query("?")
+  router.replace(here)
+  router.push(here)
 }
 
 task strike_noon {
@@ -176,9 +186,6 @@ pub fn go_to_any_market() {
 }
 
 pub fn go_to_next_morning() {
-  // Back would start this morning again, scrolled to wherever it was left. Window.scroll would
-  // come too late to prevent that.
-  window.scroll_to(0, 0)
   match @address {
     :day(day) if day < last_weekday => router.push("?day={day + 1}")
     :day(_) => go_to_any_morning()
