@@ -1,5 +1,5 @@
 // Speaking up, on mornings whose answers the owner has given.
-import ../words/report { story }
+import ../words/report { headline, story }
 import ./cast { Who }
 import ./days { Address, Day, setup_for }
 import ./evidence { Fact }
@@ -142,6 +142,65 @@ test "a speaker who never queued gets an arrow, and the story names every speake
   expect story(morning)[3].starts_with(
     "The junior clerk had a word with Nurse Quill and Alfie. Nurse Quill spoke up for the bank, but it moved nobody. Alfie spoke up for the bank, which helped to move Mrs Tubb. When"
   )
+}
+
+fn announce(edit morning: Morning) {
+  morning.announce()
+  morning.pass_time()
+}
+
+test "the Canon is thanked for keeping the Colonel out, and no arrow comes of it" {
+  var morning = opening(379)
+  talk(edit morning, :posy)
+  for who in [Who.maud, :okafor] { talk(edit morning, who, told: :late_bus) }
+  ask(edit morning, :plum)
+  announce(edit morning)
+  expect not morning.square.queue.has(:brace) and morning.square.grounds_of(:brace).balance() == -1
+
+  for who in [Who.dobbs, :thrale] { talk(edit morning, who, told: :late_bus) }
+  expect morning.is_over() and headline(morning.outcome()) == "Savings Bank Stands Firm"
+  expect story(morning)[3]
+    .contains("Canon Plum spoke up for the bank, which kept Colonel Brace out of the queue.")
+  expect not arrows(morning).any(arrow => arrow.0.contains("speaking"))
+}
+
+test "a speaker keeps out only those who would have joined" {
+  (announces, effect) = each(
+    (true, "which kept Miss Thrale, Mr Gudgeon and Mrs Tubb out of the queue"),
+    (false, "but it moved nobody"),
+  )
+  var morning = opening(229)
+  talk(edit morning, :posy)
+  talk(edit morning, :maud, told: :late_bus)
+  ask(edit morning, :plum)
+  if announces { announce(edit morning) }
+  wait_until_noon(edit morning)
+  expect story(morning)[3].contains("Canon Plum spoke up for the bank, {effect}.")
+}
+
+test "someone who joins in the end wasn't kept out" {
+  (tells_lomax, effect) =
+    each((false, "which kept Mr Lomax out of the queue"), (true, "but it moved nobody"))
+  var morning = opening(40)
+  talk(edit morning, :tom)
+  for who in [Who.maud, :plum, :lark] { talk(edit morning, who, told: :late_bus) }
+  ask(edit morning, :quill)
+  announce(edit morning)
+  if tells_lomax { talk(edit morning, :lomax, told: :explanation(:telegram)) }
+  wait_until_noon(edit morning)
+  expect moves(morning, :joined, 55).has((56, :lomax)) == tells_lomax
+  expect story(morning)[3].contains("Nurse Quill spoke up for the bank, {effect}.")
+}
+
+test "a speaker who helped to move someone is still thanked for just that" {
+  var morning = opening(2)
+  talk(edit morning, :tom)
+  talk(edit morning, :maud, told: :late_bus)
+  ask(edit morning, :maud)
+  announce(edit morning)
+  wait_until_noon(edit morning)
+  expect story(morning)[3]
+    .contains("Aunt Maud spoke up for the bank, which helped to move Canon Plum.")
 }
 
 // Goes by the clerk's deeds and the clock, as the handbook tells it, and not by the speeches.
