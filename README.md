@@ -53,6 +53,12 @@ The brief leaves a few things open, and this is how they're read here.
 - An **influence** is something that was on the scales, on the side that won. Someone whose own scrap
   would have brought them anyway is blamed on nobody. An arrow from a speaker starts at the speaking
   up, which has the time of asking, and not at their leaving.
+- A speaker has **kept someone out** if that person stayed outside the queue with the speaking up on
+  their scales, those scales would have come to more than nothing with the speaker silent, and they
+  never joined afterward. A silent speaker counts 1 against if they had given up, and otherwise nothing.
+  A latecomer's first decision counts like any other. The paper names such people once each, in the order
+  in which they were first kept out, but only for a speaker who helped to move nobody. Staying out isn't
+  a move, and gets no arrow.
 - The **news** names someone only for their latest move, and the paper's **peak** is the highest count
   at the end of a minute.
 - When the clock stops by itself, no turn can be spent for half a second, so that a **late press** on
@@ -104,6 +110,7 @@ These hold for any town and any way of playing it. All of the proofs share three
 | Within a morning, no decision, spent turn or speaking up is ever changed or struck out. Nor does anyone's scrap change, or whom they can see. | `Square`, `Morning` | |
 | The queue holds just those who have joined and not since left, each once, in the order in which they last joined. Nobody is overtaken. | `Queue`, `Square`, `Square.pass_minute` | |
 | The diagram has an arrow for each word, move or speaking up that weighed on the winning side of a decision to join or leave, and for nothing else. An arrow from a person is for something that they had already done, in sight, and hadn't gone back on. Someone who would have come anyway gets no arrows. | `influences`, `Chart.new` | Only the choice of arrows is proved. Their routes, and the list of moves below them, are tested. |
+| A speaker is credited only with people who can see them, and had the speaking up on their scales while it was going on. Those found to be kept out are just those whom the rule above gives, each once, and none of them is in the queue. | `swayed_by`, `kept_out_by` | The order of the names, that everyone who was moved is named, and which sentence the paper prints are tested. |
 | The reasons on a pair of scales add up to the balance that's shown under them. | `reasons` | That a card's scales hold what that person has really heard and seen is tested. |
 | Whoever the news says has joined is in the queue, and whoever it says has left isn't. | `movers` | That it leaves nobody out is tested on examples. |
 | The clerk gets no more turns than the morning has, and the clock waits for each. Meeting someone takes a turn. A fact can be passed on only after meeting someone who knew it. | `Morning` | That "Wait 5 minutes" spends just one turn is tested. |
@@ -142,6 +149,8 @@ On generated mornings, with every kind of turn:
   A word or a speaking up in the diagram has no scales, and isn't picked.
 - That backing out with everyone who has been met, on every turn, leaves the morning to end as it would
   have.
+- That the paper says of each speaker what a plain account of the morning does. That's also tried on
+  2,000 small towns, where people are often kept out.
 - That a hint can be taken and says what's so, and that the paper's figures match a plain count.
 
 On examples:

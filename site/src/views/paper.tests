@@ -30,6 +30,26 @@ test "clearing up the rumour leaves nothing to report but the bus" {
   expect tab.texts(css(".paper h2")) == ["Bus Late"]
 }
 
+test "the paper thanks a speaker who kept someone out, and its list of moves gains nothing" {
+  set_time_limit(120s)
+  tab = step_outside(address: "/?day=379")
+  talk(tab, "Posy")
+  for name in ["Aunt Maud", "Dr Okafor"] { talk(tab, name, words: bus) }
+  talk(tab, "Canon Plum", words: "Would you speak up for the bank?")
+  tab.click("Announce that the bank is sound")
+  tab.click("Skip ahead")
+  for name in ["PC Dobbs", "Miss Thrale"] { talk(tab, name, words: bus) }
+  read_paper(tab)
+  expect tab.texts(css(".paper h2")) == ["Savings Bank Stands Firm"]
+  expect tab.has_text(
+    css(".story"),
+    "Canon Plum spoke up for the bank, which kept Colonel Brace out of the queue.",
+  )
+  tab.click("Who left because of whom")
+  expect tab.has_text(css("#moves"), "because of")
+    and not tab.has_text(css("#moves"), "speaking up")
+}
+
 test "the paper opens at its headline, and a whole morning fits a phone" {
   (width, height) = each((1280, 720), (360, 700), (320, 568))
   tab = step_outside(address: "/?day=5")

@@ -4,7 +4,7 @@ import ../rules/evidence { Rumour, Scrap }
 import ../rules/influence { Influence }
 import ../rules/morning { Morning, Outcome }
 import ../rules/square { Square }
-import ../rules/summary { copiers, largest_following, peak, swayed_by }
+import ../rules/summary { copiers, kept_out_by, largest_following, peak, swayed_by }
 import ./lines { subject, truth }
 import ./phrases { clock_time, listed, names }
 
@@ -95,10 +95,13 @@ fn speaking_up(square: Square) -> Text {
     .keys()
     .map(speaker => {
       swayed = swayed_by(square, speaker)
-      effect = if swayed.is_empty() {
-        "but it moved nobody"
-      } else {
+      kept_out = kept_out_by(square, speaker)
+      effect = if not swayed.is_empty() {
         "which helped to move {names(swayed)}"
+      } else if not kept_out.is_empty() {
+        "which kept {names(kept_out)} out of the queue"
+      } else {
+        "but it moved nobody"
       }
 
       " {speaker.title} spoke up for the bank, {effect}."
