@@ -1,12 +1,10 @@
 import test_tabs { becomes_true, css, wait }
 import ./helpers {
-  approach, click_square, name_button, open_page, queue, step_outside, talk, tally,
+  announce, approach, bowls, bus, click_square, name_button, open_page, queue, step_outside, talk,
+  tally,
 }
 
 with test_tabs
-
-const bus = "It's only a queue for the bus."
-const bowls = "The suitcase held the manager's bowls."
 
 test "the queue forms by itself, and then the clock waits for the clerk" {
   tab = open_page()
@@ -80,14 +78,14 @@ test "a conversation can't be walked out of, or begun while the clock runs" {
 
 test "the announcement takes a turn, is made once, and moves only the trusting" {
   tab = step_outside()
-  tab.click("Announce that the bank is sound")
+  tab.click(announce)
   wait(6s)
 
   // Mr Crumb doubts a little more, but the aunt is still enough for him.
   expect tab.texts(css(".news"))
     == ["Canon Plum, Miss Lark, Colonel Brace and Old Tom left the queue."]
   expect tally(tab) == ["11.40", "4", "5", "3"]
-  expect tab.is_disabled("Announce that the bank is sound")
+  expect tab.is_disabled(announce)
 }
 
 test "waiting spends a turn, and changes nobody's mind" {

@@ -1,6 +1,12 @@
 // Steps that the page tests share.
 import test_tabs { BrowserTab, css, open_tab, wait }
 
+// These are spelled out, and not imported, so that a change to the page's words is noticed.
+pub const bus = "It's only a queue for the bus."
+pub const bowls = "The suitcase held the manager's bowls."
+pub const speak_up = "Would you speak up for the bank?"
+pub const announce = "Announce that the bank is sound"
+
 // Every frame paints the whole square, so the tests ask for few of them.
 pub fn open_page(address: Str = "/") -> BrowserTab {
   tab = open_tab(address)
@@ -22,18 +28,19 @@ pub fn approach(tab: BrowserTab, name: Str) {
   tab.click(css("#card button.primary"))
 }
 
-pub fn talk(tab: BrowserTab, name: Str, words: Str = "Good morning, then.") {
-  approach(tab, name)
-  tab.click("“{words}”")
+// Presses a button that spends a turn, and skips the minutes that follow.
+pub fn spend_turn(tab: BrowserTab, button: Str) {
+  tab.click(button)
   tab.click("Skip ahead")
 }
 
-pub fn read_paper(tab: BrowserTab) {
-  if tally(tab)[0] != "Noon" {
-    tab.click("Wait until noon")
-    tab.click("Skip ahead")
-  }
+pub fn talk(tab: BrowserTab, name: Str, words: Str = "Good morning, then.") {
+  approach(tab, name)
+  spend_turn(tab, "“{words}”")
+}
 
+pub fn read_paper(tab: BrowserTab) {
+  if tally(tab)[0] != "Noon" { spend_turn(tab, "Wait until noon") }
   tab.click("Read the evening paper")
   wait(1s)
 }
@@ -51,14 +58,9 @@ pub fn follow_lesson(tab: BrowserTab) {
   tab.click("Try this morning again")
   tab.click("Skip ahead")
   for i, line in lines {
-    while not line.starts_with(tally(tab)[0]) {
-      tab.click("Wait 5 minutes")
-      tab.click("Skip ahead")
-    }
-
+    while not line.starts_with(tally(tab)[0]) { spend_turn(tab, "Wait 5 minutes") }
     approach(tab, people[i])
-    tab.click(line.cut_text(": ").1 else panic("each line ends with the words to say"))
-    tab.click("Skip ahead")
+    spend_turn(tab, line.cut_text(": ").1 else panic("each line ends with the words to say"))
   }
 
   read_paper(tab)
@@ -69,11 +71,21 @@ pub fn queue(tab: BrowserTab) -> List<Text> { tab.texts(css("#queue li")) }
 // The time, the turns left, how many want their money, and how many the till can pay.
 pub fn tally(tab: BrowserTab) -> List<Text> { tab.texts(css(".tally dd")) }
 
+// Clicks wherever the pointer is, whatever has come under it.
+pub fn click_in_place(tab: BrowserTab) {
+  tab.pointer_down()
+  tab.pointer_up()
+}
+
+// `x` and `y` are in pixels from the target's top left corner.
+pub fn click_at(tab: BrowserTab, target: Str, x: F64, y: F64) {
+  tab.point_at(target, x, y)
+  click_in_place(tab)
+}
+
 // Clicks a point of the square, which is drawn 1000 units wide.
 pub fn click_square(tab: BrowserTab, x: F64, y: F64) {
   wait(6s)
   scale = tab.bounding_box(css("#square")).width / 1000.0
-  tab.point_at(css("#square"), x * scale, y * scale)
-  tab.pointer_down()
-  tab.pointer_up()
+  click_at(tab, css("#square"), x * scale, y * scale)
 }

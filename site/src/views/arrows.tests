@@ -1,6 +1,6 @@
 // Reads both of the paper's diagrams back from their pixels.
 import test_tabs { BrowserTab, css, wait }
-import ../helpers { read_paper, step_outside, talk }
+import ../helpers { announce, read_paper, speak_up, spend_turn, step_outside, talk }
 import ../picture/chart { Chart }
 import ../picture/looks { look_of }
 import ../picture/point { Point, point }
@@ -122,7 +122,7 @@ test "the Canon's arrow is drawn from the aunt's speaking up, and the doctor's f
   var game = start(2)
   game.talk(:tom, none)
   game.talk(:maud, :late_bus)
-  talk(game.tab, "Aunt Maud", words: "Would you speak up for the bank?")
+  talk(game.tab, "Aunt Maud", words: speak_up)
   enlist(edit game.morning, :maud)
   game.finish()
   lines = game.lines_between_people(:left)
@@ -166,8 +166,7 @@ fn expect_drawn_as_laid_out(game: Game, step: Step) {
 test "both of Friday's diagrams have every line, arrowhead and face of their layout, and no others" {
   set_time_limit(120s)
   var game = start(5)
-  game.tab.click("Announce that the bank is sound")
-  game.tab.click("Skip ahead")
+  spend_turn(game.tab, announce)
   game.morning.announce()
   game.morning.pass_time()
   for _ in 0..5 {

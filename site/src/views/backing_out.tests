@@ -1,12 +1,11 @@
 // Backing out of a conversation, on the page.
 import test_tabs { BrowserTab, css, wait }
-import ../helpers { approach, queue, read_paper, step_outside, talk, tally }
+import ../helpers {
+  announce, approach, bowls, bus, queue, read_paper, speak_up, spend_turn, step_outside, talk,
+  tally,
+}
 
 with test_tabs
-
-const bus = "It's only a queue for the bus."
-const speak_up = "Would you speak up for the bank?"
-const announce = "Announce that the bank is sound"
 
 fn is_talking(tab: BrowserTab) -> Bool { tab.count(css(".replies")) > 0 }
 
@@ -43,15 +42,12 @@ test "backing out leaves the time, the turns, the queue and the news as they wer
 test "the last turn can be backed out of, and then spent on anything" {
   tab = step_outside()
   talk(tab, "Alfie")
-  for _ in 0..3 {
-    tab.click("Wait 5 minutes")
-    tab.click("Skip ahead")
-  }
+  for _ in 0..3 { spend_turn(tab, "Wait 5 minutes") }
 
   back_out(tab, "Alfie")
   expect tally(tab)[..2] == ["11.55", "1"]
   for label in [announce, "Wait 5 minutes", "Wait until noon"] { expect tab.is_enabled(label) }
-  talk(tab, "Posy", words: "The suitcase held the manager's bowls.")
+  talk(tab, "Posy", words: bowls)
   read_paper(tab)
   expect tab.texts(css(".paper h2")) == ["Bus Late"]
 }
@@ -64,8 +60,7 @@ fn thursdays_paper(is_backing_out: Bool) -> List<List<Text>> {
   expect tally(tab)[0] == "11.40"
   if is_backing_out { back_out(tab, "Posy") }
   talk(tab, "Colonel Brace", words: speak_up)
-  tab.click("Wait until noon")
-  tab.click("Skip ahead")
+  spend_turn(tab, "Wait until noon")
   expect queue(tab) == ["Posy", "Old Tom", "Aunt Maud", "Mr Crumb", "Alfie", "Mr Gudgeon"]
 
   read_paper(tab)

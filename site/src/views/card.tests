@@ -1,11 +1,11 @@
 // Speaking up, as the page shows it.
 import test_tabs { BrowserTab, css, wait }
-import ../helpers { approach, name_button, queue, read_paper, step_outside, talk, tally }
+import ../helpers {
+  announce, approach, bus, name_button, queue, read_paper, speak_up, spend_turn, step_outside, talk,
+  tally,
+}
 
 with test_tabs
-
-const bus = "It's only a queue for the bus."
-const speak_up = "Would you speak up for the bank?"
 
 // Whether their name button, their card and the picture each show them speaking up. They stand at
 // (x, y) in the picture when they aren't queuing.
@@ -53,8 +53,7 @@ test "someone is shown as speaking up from when they're asked until they rejoin"
   talk(tab, "Miss Thrale", words: speak_up)
   expect signs_of_speaking(tab, "Miss Thrale", 410.0, 478.0) == [true, true, true, true]
 
-  tab.click("Announce that the bank is sound")
-  tab.click("Skip ahead")
+  spend_turn(tab, announce)
   expect queue(tab) == ["Old Tom", "Mrs Tubb", "PC Dobbs", "Miss Thrale", "Miss Wren"]
   expect signs_of_speaking(tab, "Miss Thrale", 287.0, 320.0) == [false, false, false, false]
 }
@@ -63,8 +62,7 @@ test "the request isn't offered to someone who is speaking up already, or is in 
   tab = step_outside()
   approach(tab, "Alfie")
   expect tab.texts(css(".replies button")) == ["“{speak_up}”", "“Good morning, then.”"]
-  tab.click("“{speak_up}”")
-  tab.click("Skip ahead")
+  spend_turn(tab, "“{speak_up}”")
   expect tab.texts(css(".balance")) == ["On balance −2, not enough to queue"]
   expect tally(tab)[1] == "4" and tab.is_visible("Nobody has moved.")
 

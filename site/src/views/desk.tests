@@ -1,5 +1,5 @@
 import test_tabs { BrowserTab, css, wait }
-import ../helpers { approach, name_button, open_page, talk, tally }
+import ../helpers { announce, approach, bus, click_in_place, name_button, open_page, talk, tally }
 
 with test_tabs
 
@@ -11,8 +11,7 @@ fn press_skip_too_late(tab: BrowserTab) {
     wait(400ms)
   }
 
-  tab.pointer_down()
-  tab.pointer_up()
+  click_in_place(tab)
 }
 
 test "on a phone, a late press on Skip ahead doesn't make the announcement" {
@@ -22,7 +21,7 @@ test "on a phone, a late press on Skip ahead doesn't make the announcement" {
   tab.resize(390, 900)
   press_skip_too_late(tab)
   wait(1s)
-  expect tally(tab)[..2] == ["11.35", "5"] and tab.is_enabled("Announce that the bank is sound")
+  expect tally(tab)[..2] == ["11.35", "5"] and tab.is_enabled(announce)
 }
 
 type Showing = briefing | findings | card
@@ -37,7 +36,7 @@ fn start_the_clock(tab: BrowserTab, showing: Showing) {
     :card => {
       for name in ["Old Tom", "Mr Grimes"] { talk(tab, name) }
       approach(tab, "Aunt Maud")
-      tab.click("“It's only a queue for the bus.”")
+      tab.click("“{bus}”")
       tab.click(name_button("Mr Grimes"))
     }
   }

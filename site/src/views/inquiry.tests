@@ -1,5 +1,5 @@
 import test_tabs { BoundingBox, BrowserTab, css, wait }
-import ../helpers { read_paper, step_outside, talk }
+import ../helpers { bus, click_at, read_paper, step_outside, talk }
 import ../picture/point { Point }
 import ../rules/cast { Who }
 import ../rules/days { Day, setup_for }
@@ -19,6 +19,8 @@ fn spot(tab: BrowserTab, who: Who, offset: Point = Point {}, day: Day = 1) -> Po
   (chart.nodes[:move(move else panic("they join on that day"))] + offset)
     * (tab.bounding_box(css(canvas)).width / chart.width)
 }
+
+fn click_diagram(tab: BrowserTab, at: Point) { click_at(tab, css(canvas), at.x, at.y) }
 
 fn is_red(tab: BrowserTab, at: Point) -> Bool {
   color = tab.color_at(css(canvas), at.x, at.y)
@@ -68,12 +70,9 @@ test "the diagram draws the real influences, and no others" {
 test "picking someone in the diagram shows their scales as they were, and fades the rest" {
   tab = step_outside()
   talk(tab, "Miss Wren")
-  talk(tab, "Aunt Maud", words: "It's only a queue for the bus.")
+  talk(tab, "Aunt Maud", words: bus)
   read_paper(tab)
-  plum = spot(tab, :plum)
-  tab.point_at(css(canvas), plum.x, plum.y)
-  tab.pointer_down()
-  tab.pointer_up()
+  click_diagram(tab, spot(tab, :plum))
   expect tab.texts(css(".mind h3:first-child"))[0] == "Canon Plum, at 11.18"
   expect tab.texts(css(".mind li")) == ["Aunt Maud queuing +4", "Own hunch −3"]
   expect has_arrow(tab, :maud, :plum) and not has_arrow(tab, :plum, :lark)
@@ -97,10 +96,7 @@ test "the scales open under the line or the diagram on a phone, and beside them 
   expect tab.bounding_box(css(".mind")).x > list.x + list.width
 
   tab.resize(375, 667)
-  plum = spot(tab, :plum)
-  tab.point_at(css(canvas), plum.x, plum.y)
-  tab.pointer_down()
-  tab.pointer_up()
+  click_diagram(tab, spot(tab, :plum))
   expect tab.texts(css(".mind > h3")) == ["Canon Plum, at 11.18"]
   expect tab.bounding_box(css(".mind")).y < tab.bounding_box(css("#moves")).y
 }
@@ -119,10 +115,7 @@ test "a click finds the right person when the diagram is zoomed in" {
   read_paper(tab)
   tab.click("Zoom in")
   wait(1s)
-  crumb = spot(tab, :crumb)
-  tab.point_at(css(canvas), crumb.x, crumb.y)
-  tab.pointer_down()
-  tab.pointer_up()
+  click_diagram(tab, spot(tab, :crumb))
   expect tab.texts(css(".mind > h3")) == ["Mr Crumb, at 11.11"]
 }
 
@@ -133,10 +126,7 @@ test "a click anywhere on Dr Okafor's name shows the scales, and only the button
   read_paper(tab)
   width = tab.bounding_box(css(canvas)).width
   for across in [-27.0, 0.0, 27.0] {
-    name = spot(tab, :okafor, offset: point(across, 37.0), day: 2)
-    tab.point_at(css(canvas), name.x, name.y)
-    tab.pointer_down()
-    tab.pointer_up()
+    click_diagram(tab, spot(tab, :okafor, offset: point(across, 37.0), day: 2))
     wait(1s)
     expect tab.texts(css(".mind > h3")) == ["Dr Okafor, at 11.16"]
     expect tab.bounding_box(css(canvas)).width == width
@@ -162,7 +152,7 @@ test "no button lies over either diagram, at any width" {
   set_time_limit(120s)
   tab = step_outside()
   talk(tab, "Miss Wren")
-  talk(tab, "Aunt Maud", words: "It's only a queue for the bus.")
+  talk(tab, "Aunt Maud", words: bus)
   read_paper(tab)
   for step in Step.all {
     tab.click("Who {step.name} because of whom")

@@ -1,7 +1,8 @@
 // Market days, on the page.
 import test_tabs { BrowserTab, css }
 import ../helpers {
-  approach, follow_lesson, open_page, queue, read_lesson, read_paper, step_outside, talk, tally,
+  approach, follow_lesson, open_page, queue, read_lesson, read_paper, speak_up, spend_turn,
+  step_outside, talk, tally,
 }
 import ../rules/advice { advice_for, follow_advice }
 import ../rules/cast { Who }
@@ -64,7 +65,7 @@ test "following the hints on a market day has someone speak up, and gets a star"
     is_request = tab.has_text(css(".counsel"), "Ask {who.title} to speak up for the bank.")
     follow_advice(edit morning)
     talk(tab, who.title, words: match morning.deeds.last() {
-      _ if is_request => "Would you speak up for the bank?"
+      _ if is_request => speak_up
       some(:talk(_, some(fact))) => fact_line(fact)
       _ => "Good morning, then."
     })
@@ -146,8 +147,7 @@ test "a market day fits a window 320 pixels wide" {
   tab.resize(320, 568)
   approach(tab, onlooker.title)
   expect not tab.overflows_horizontally(css("html, .page, nav, .morning > *, .replies > *"))
-  tab.click("“Would you speak up for the bank?”")
-  tab.click("Skip ahead")
+  spend_turn(tab, "“{speak_up}”")
   expect not tab.overflows_horizontally(css("html, .page, .morning > *, #card header"))
   read_paper(tab)
   expect not read_lesson(tab).is_empty()

@@ -1,5 +1,5 @@
 import test_tabs { BrowserTab, css, wait }
-import ../helpers { approach, open_page, queue, read_paper, step_outside, talk, tally }
+import ../helpers { approach, bowls, bus, open_page, queue, read_paper, step_outside, talk, tally }
 
 with test_tabs
 
@@ -8,7 +8,7 @@ fn stars_shown(tab: BrowserTab) -> List<Text> { tab.texts(css("nav small")) }
 test "the best outcome is kept through a worse try and a reload" {
   tab = step_outside()
   talk(tab, "Miss Wren")
-  talk(tab, "Aunt Maud", words: "It's only a queue for the bus.")
+  talk(tab, "Aunt Maud", words: bus)
   read_paper(tab)
   expect stars_shown(tab) == ["★☆", "☆☆", "☆☆", "☆☆", "☆☆"]
 
@@ -20,7 +20,7 @@ test "the best outcome is kept through a worse try and a reload" {
 
   tab.click("Skip ahead")
   talk(tab, "Alfie")
-  talk(tab, "Posy", words: "The suitcase held the manager's bowls.")
+  talk(tab, "Posy", words: bowls)
   read_paper(tab)
   tab.click("On to Tuesday")
   expect stars_shown(tab) == ["★★", "☆☆", "☆☆", "☆☆", "☆☆"]

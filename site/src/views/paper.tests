@@ -1,9 +1,10 @@
 import test_tabs { BrowserTab, css, wait }
-import ../helpers { follow_lesson, open_page, read_lesson, read_paper, step_outside, talk, tally }
+import ../helpers {
+  announce, bowls, bus, follow_lesson, open_page, read_lesson, read_paper, speak_up, spend_turn,
+  step_outside, talk, tally,
+}
 
 with test_tabs
-
-const bus = "It's only a queue for the bus."
 
 test "a clerk who does nothing reads of a run, and can try again" {
   tab = step_outside()
@@ -25,7 +26,7 @@ test "moving the aunt saves the bank" {
 test "clearing up the rumour leaves nothing to report but the bus" {
   tab = step_outside()
   talk(tab, "Alfie")
-  talk(tab, "Posy", words: "The suitcase held the manager's bowls.")
+  talk(tab, "Posy", words: bowls)
   read_paper(tab)
   expect tab.texts(css(".paper h2")) == ["Bus Late"]
 }
@@ -35,9 +36,8 @@ test "the paper thanks a speaker who kept someone out, and its list of moves gai
   tab = step_outside(address: "/?day=379")
   talk(tab, "Posy")
   for name in ["Aunt Maud", "Dr Okafor"] { talk(tab, name, words: bus) }
-  talk(tab, "Canon Plum", words: "Would you speak up for the bank?")
-  tab.click("Announce that the bank is sound")
-  tab.click("Skip ahead")
+  talk(tab, "Canon Plum", words: speak_up)
+  spend_turn(tab, announce)
   for name in ["PC Dobbs", "Miss Thrale"] { talk(tab, name, words: bus) }
   read_paper(tab)
   expect tab.texts(css(".paper h2")) == ["Savings Bank Stands Firm"]

@@ -1,5 +1,5 @@
 import test_tabs { BrowserTab, css, wait }
-import ../helpers { click_square, name_button, step_outside, talk }
+import ../helpers { bus, click_square, name_button, step_outside, talk }
 
 with test_tabs
 
@@ -28,7 +28,7 @@ test "the picture shows the aunt leave her place, and Mrs Tubb close up into it"
   wait(6s)
   expect coat_at(tab, 3) == aunts_coat and coat_at(tab, 5) == tubbs_coat
   talk(tab, "Miss Wren")
-  talk(tab, "Aunt Maud", words: "It's only a queue for the bus.")
+  talk(tab, "Aunt Maud", words: bus)
   wait(6s)
   expect coat_at(tab, 3) == tubbs_coat and color_at(tab, 342.0, 560.0) == aunts_coat
 }
