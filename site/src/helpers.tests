@@ -39,6 +39,16 @@ pub fn talk(tab: BrowserTab, name: Str, words: Str = "Good morning, then.") {
   spend_turn(tab, "“{words}”")
 }
 
+pub fn is_talking(tab: BrowserTab) -> Bool { tab.count(css(".replies")) > 0 }
+
+// Has another word with someone, and thinks better of it.
+pub fn back_out(tab: BrowserTab, name: Str) {
+  approach(tab, name)
+  tab.click("Never mind")
+  expect not is_talking(tab)
+  expect tab.texts(css("#card h2")) == [name] and tab.is_focused(css("#card"))
+}
+
 pub fn read_paper(tab: BrowserTab) {
   if tally(tab)[0] != "Noon" { spend_turn(tab, "Wait until noon") }
   tab.click("Read the evening paper")

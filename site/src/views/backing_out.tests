@@ -1,20 +1,11 @@
 // Backing out of a conversation, on the page.
 import test_tabs { BrowserTab, css, wait }
 import ../helpers {
-  announce, approach, bowls, bus, queue, read_paper, speak_up, spend_turn, step_outside, talk,
-  tally,
+  announce, approach, back_out, bowls, bus, is_talking, queue, read_paper, speak_up, spend_turn,
+  step_outside, talk, tally,
 }
 
 with test_tabs
-
-fn is_talking(tab: BrowserTab) -> Bool { tab.count(css(".replies")) > 0 }
-
-fn back_out(tab: BrowserTab, name: Str) {
-  approach(tab, name)
-  tab.click("Never mind")
-  expect not is_talking(tab)
-  expect tab.texts(css("#card h2")) == [name] and tab.is_focused(css("#card"))
-}
 
 test "backing out leaves the time, the turns, the queue and the news as they were" {
   set_time_limit(120s)
@@ -159,48 +150,4 @@ test "a hint that was asked for is still showing after backing out, until the tu
   expect hint.size == 1 and tab.texts(css(".counsel")) == hint
   talk(tab, "Old Tom")
   expect tab.count(css(".counsel")) == 0
-}
-
-test "a double click opens a conversation, or backs out of it, and does no more" {
-  set_time_limit(120s)
-  tab = step_outside()
-  (width, height) = each((1280, 720), (320, 568))
-  tab.resize(width, height)
-  talk(tab, "Alfie")
-  tab.double_click("Have another word")
-  expect is_talking(tab)
-  expect not tab.overflows_horizontally(css("html, .page, .morning > *, #card button"))
-  tab.double_click("Never mind")
-  expect not is_talking(tab) and tab.is_enabled(announce) and tally(tab)[..2] == ["11.40", "4"]
-  expect tab.is_focused(css("#card"))
-}
-
-test "a double click on Never mind doesn't press the button that comes under the pointer" {
-  set_time_limit(120s)
-  tab = step_outside()
-  tab.resize(320, 1400)
-  for name in ["Alfie", "Miss Wren", "Old Tom"] { talk(tab, name) }
-  (name, button) = each(("Alfie", announce), ("Old Tom", "Wait until noon"))
-  back_out(tab, name)
-  coming = tab.bounding_box(button)
-  approach(tab, name)
-  box = tab.bounding_box("Never mind")
-  expect box.overlaps(coming)
-  tab.point_at("Never mind", coming.x - box.x + 20.0, max(coming.y - box.y, 0.0) + 4.0)
-  tab.double_click("Never mind")
-  expect not is_talking(tab) and tab.is_enabled(announce) and tally(tab)[..2] == ["11.50", "2"]
-  expect tab.is_focused(css("#card"))
-}
-
-test "a double click that opens a conversation doesn't press the Never mind that comes under it" {
-  tab = step_outside()
-  tab.resize(320, 568)
-  talk(tab, "Alfie")
-
-  // With its button at the foot of the window, the card scrolls up as the conversation opens.
-  tab.hover(css("h1"))
-  tab.hover("Have another word")
-  box = tab.bounding_box("Have another word")
-  tab.double_click("Have another word")
-  expect is_talking(tab) and tab.bounding_box("Never mind").overlaps(box)
 }

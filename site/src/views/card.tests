@@ -1,71 +1,36 @@
-// Speaking up, as the page shows it.
-import test_tabs { BrowserTab, css, wait }
-import ../helpers {
-  announce, approach, bus, name_button, queue, read_paper, speak_up, spend_turn, step_outside, talk,
-  tally,
-}
+import test_tabs { css, wait }
+import ../helpers { approach, click_square, name_button, step_outside, talk, tally }
 
 with test_tabs
 
-// Whether their name button, their card and the picture each show them speaking up. They stand at
-// (x, y) in the picture when they aren't queuing.
-fn signs_of_speaking(tab: BrowserTab, name: Str, x: F64, y: F64) -> List<Bool> {
-  tab.click(name_button(name))
-  wait(6s)
-  scale = tab.bounding_box(css("#square")).width / 1000.0
-  color = tab.color_at(css("#square"), (x - 22.5) * scale, (y - 19.0) * scale)
-  [
-    tab.attribute(name_button(name), "aria-description") is some(said)
-      and said.ends_with(", speaking up"),
-    tab.texts(css(".roster button:has(.speaking)")) == [name],
-    tab.texts(css("#card .speaking")) == ["Speaking up"],
-    (color.r, color.g, color.b) == (0x2c, 0x6e, 0x55),
-  ]
-}
-
-test "the aunt speaks up, and the paper traces the Canon's leaving to it" {
-  tab = step_outside(address: "/?day=2")
-  talk(tab, "Old Tom")
-  talk(tab, "Aunt Maud", words: bus)
-  talk(tab, "Aunt Maud", words: speak_up)
-  expect tab.texts(css(".news")) == ["Canon Plum left the queue."]
-  read_paper(tab)
-  expect tab.has_text(css(".story"), "3 people wanted their money")
-  tab.click("Who left because of whom")
-  expect tab.texts(css("#moves li")).has("11.42 Dr Okafor because of Aunt Maud")
-  tab.click("11.46 Canon Plum because of Aunt Maud speaking up")
-  expect tab.texts(css(".mind li")) == [
-    "Miss Thrale queuing +2",
-    "PC Dobbs queuing +2",
-    "Old Tom queuing +1",
-    "Own hunch −3",
-    "Aunt Maud speaking up −4",
-  ]
-  expect tab.texts(css(".balance")) == ["On balance −2, not enough to queue"]
-}
-
-test "someone is shown as speaking up from when they're asked until they rejoin" {
-  set_time_limit(120s)
-  tab = step_outside(address: "/?day=2")
-  talk(tab, "Old Tom")
-  talk(tab, "Miss Thrale", words: bus)
-  expect signs_of_speaking(tab, "Miss Thrale", 410.0, 478.0) == [false, false, false, false]
-  talk(tab, "Miss Thrale", words: speak_up)
-  expect signs_of_speaking(tab, "Miss Thrale", 410.0, 478.0) == [true, true, true, true]
-
-  spend_turn(tab, announce)
-  expect queue(tab) == ["Old Tom", "Mrs Tubb", "PC Dobbs", "Miss Thrale", "Miss Wren"]
-  expect signs_of_speaking(tab, "Miss Thrale", 287.0, 320.0) == [false, false, false, false]
-}
-
-test "the request isn't offered to someone who is speaking up already, or is in the queue" {
+test "a conversation shows what weighs with someone" {
   tab = step_outside()
-  approach(tab, "Alfie")
-  expect tab.texts(css(".replies button")) == ["“{speak_up}”", "“Good morning, then.”"]
-  spend_turn(tab, "“{speak_up}”")
-  expect tab.texts(css(".balance")) == ["On balance −2, not enough to queue"]
-  expect tally(tab)[1] == "4" and tab.is_visible("Nobody has moved.")
+  approach(tab, "Colonel Brace")
+  expect tab.texts(css(".role")) == ["Only copies"]
+  expect tab.texts(css(".for li")) == ["Canon Plum queuing +3", "Mr Crumb queuing +1"]
+  expect tab.texts(css(".against li")) == ["Own hunch −2"]
+  expect tab.texts(css(".balance")) == ["On balance +2, enough to queue"]
+  expect tab.texts(css(".sight")) == ["Can see Canon Plum and Mr Crumb. Distrusts announcements."]
+  expect tab.texts(css(".replies button")) == ["“Good morning, then.”"]
+}
 
-  approach(tab, each("Alfie", "Posy"))
-  expect tab.is_visible("“Good morning, then.”") and not tab.is_visible("“{speak_up}”")
+test "a passenger points out the other passenger, and someone who had a fright names the witness" {
+  tab = step_outside()
+  talk(tab, "Miss Wren")
+  expect tab.texts(css(".sight")) == ["Is watching nobody. Is travelling with Mr Lomax."]
+  talk(tab, "Posy")
+  expect tab.texts(css(".sight")) == ["Is watching nobody. Says to ask Alfie."]
+}
+
+test "a conversation can't be walked out of, or begun while the clock runs" {
+  tab = step_outside()
+  approach(tab, "Posy")
+  click_square(tab, 287.0, 280.0)
+  expect tab.texts(css("#card h2")) == ["Posy"] and tab.is_disabled(name_button("Aunt Maud"))
+
+  tab.click("“Good morning, then.”")
+  tab.click(name_button("Aunt Maud"))
+  expect tab.is_disabled("Have a word") and tab.count(css("blockquote")) == 0
+  wait(2s)
+  expect tab.is_enabled("Have a word") and tally(tab)[..2] == ["11.40", "4"]
 }

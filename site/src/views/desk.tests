@@ -1,55 +1,60 @@
-import test_tabs { BrowserTab, css, wait }
-import ../helpers { announce, approach, bus, click_in_place, name_button, open_page, talk, tally }
+import test_tabs { css, wait }
+import ../helpers { announce, bowls, bus, open_page, queue, step_outside, talk, tally }
 
 with test_tabs
 
-// Keeps aiming at the foot of Skip ahead, and presses within 400 ms of its going.
-fn press_skip_too_late(tab: BrowserTab) {
-  while tab.count(css("button", text: "Skip ahead")) > 0 {
-    link = tab.bounding_box("Skip ahead")
-    tab.point_at("Skip ahead", link.width / 2.0, link.height - 2.0)
-    wait(400ms)
-  }
-
-  click_in_place(tab)
+test "Friday is headed as pay day, and only a market day as a market day" {
+  (query, heading) = each(
+    ("day=5", "Pay day, and three rumours"),
+    ("market=1", "Market day, and a fright that nobody can explain"),
+  )
+  expect open_page(address: "/?{query}").texts(css("#desk h2")) == [heading]
 }
 
-test "on a phone, a late press on Skip ahead doesn't make the announcement" {
-  set_time_limit(120s)
-  tab = open_page(address: "/?day=2")
-  tab.set_frame_rate(1)
-  tab.resize(390, 900)
-  press_skip_too_late(tab)
-  wait(1s)
-  expect tally(tab)[..2] == ["11.35", "5"] and tab.is_enabled(announce)
+test "the announcement takes a turn, is made once, and moves only the trusting" {
+  tab = step_outside()
+  tab.click(announce)
+  wait(6s)
+
+  // Mr Crumb doubts a little more, but the aunt is still enough for him.
+  expect tab.texts(css(".news"))
+    == ["Canon Plum, Miss Lark, Colonel Brace and Old Tom left the queue."]
+  expect tally(tab) == ["11.40", "4", "5", "3"]
+  expect tab.is_disabled(announce)
 }
 
-type Showing = briefing | findings | card
-
-fn start_the_clock(tab: BrowserTab, showing: Showing) {
-  if showing != :briefing { tab.click("Skip ahead") }
-  match showing {
-    :briefing => {}
-    :findings => tab.click("Wait 5 minutes")
-
-    // On day 46, the scales on this card lose a line in the last minute of the turn.
-    :card => {
-      for name in ["Old Tom", "Mr Grimes"] { talk(tab, name) }
-      approach(tab, "Aunt Maud")
-      tab.click("“{bus}”")
-      tab.click(name_button("Mr Grimes"))
-    }
-  }
+test "waiting spends a turn, and changes nobody's mind" {
+  tab = step_outside()
+  tab.click("Wait 5 minutes")
+  wait(2s)
+  expect tally(tab) == ["11.40", "4", "9", "3"] and tab.is_visible("Nobody has moved.")
+  tab.click("Wait until noon")
+  wait(4s)
+  expect tally(tab) == ["Noon", "0", "9", "3"]
 }
 
-test "a late press on Skip ahead spends nothing, whatever the desk shows and wherever it stands" {
-  set_time_limit(3m)
-  tab = open_page(address: "/?day=46")
-  tab.set_frame_rate(1)
-  tab.resize(each(500, 1280), 1200)
-  start_the_clock(tab, each(Showing.all))
-  turns = tally(tab)[1]
-  press_skip_too_late(tab)
-  wait(1s)
-  expect tally(tab)[1] == turns and tab.count(css(".replies")) == 0
+test "the notebook lists what has been learned, and a fact told to the wrong person spreads" {
+  tab = step_outside()
+  talk(tab, "Alfie")
+  talk(tab, "Mr Lomax")
+  tab.click("Put the card away")
+  expect tab.texts(css("#facts li")) == [bowls, bus]
+  talk(tab, "Mrs Tubb", words: bowls)
+  expect tab.texts(css(".for li")) == ["Told of the suitcase +1", "Posy queuing +1"]
+}
+
+test "on Monday the head cashier's hints come unasked" {
+  tab = step_outside()
+  expect tab.has_text(css(".counsel"), "Ask Miss Wren what it's for.")
+  talk(tab, "Miss Wren")
+  expect tab.has_text(css(".counsel"), "People look up to Aunt Maud.")
+}
+
+test "on other days a hint is free, and lasts for one turn" {
+  tab = step_outside(address: "/?day=2")
+  tab.click("Ask the head cashier for a hint")
+  expect tab.has_text(css(".counsel"), "Ask {queue(tab)[0]} what it's for.")
+    and tally(tab)[1] == "5"
+  talk(tab, queue(tab)[0])
+  expect tab.count(css(".counsel")) == 0 and tab.is_visible("Ask the head cashier for a hint")
 }

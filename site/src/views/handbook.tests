@@ -1,5 +1,5 @@
 import test_tabs { css }
-import ../helpers { open_page }
+import ../helpers { approach, open_page, step_outside, tally }
 import ../rules/cast { Who }
 import ../rules/evidence { Hunch, Rumour, Scrap, Word }
 import ../rules/grounds { Sighting }
@@ -56,4 +56,14 @@ test "the handbook tells of Never mind, and with whom it works" with test_tabs {
     css("dialog"),
     "If you've spoken to them before, Never mind or Escape backs out without spending the turn",
   )
+}
+
+test "the handbook can be read in the middle of a conversation, which then goes on" with test_tabs {
+  tab = step_outside()
+  approach(tab, "Posy")
+  tab.click("Rules")
+  expect tab.texts(css("dialog dt")).size == 5
+  tab.press("escape")
+  tab.click("“Good morning, then.”")
+  expect tab.count(css("dialog")) == 0 and tally(tab)[1] == "4"
 }

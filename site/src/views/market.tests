@@ -112,14 +112,6 @@ test "a bad number opens Monday, and an address with both goes by its day" {
   expect tab.is_visible(if day == "Monday" { "The bus is late" } else { "Two rumours, and no bus" })
 }
 
-test "Friday is headed as pay day, and only a market day as a market day" {
-  (query, heading) = each(
-    ("day=5", "Pay day, and three rumours"),
-    ("market=1", "Market day, and a fright that nobody can explain"),
-  )
-  expect open_page(address: "/?{query}").texts(css("#desk h2")) == [heading]
-}
-
 test "going from a market day to the day of the same number starts afresh" {
   tab = step_outside(address: "/?market=3")
   tab.click("Wednesday")

@@ -64,16 +64,6 @@ test "an address with a day that doesn't exist opens Monday" {
   expect tab.is_visible("The bus is late")
 }
 
-test "the handbook can be read in the middle of a conversation, which then goes on" {
-  tab = step_outside()
-  approach(tab, "Posy")
-  tab.click("Rules")
-  expect tab.texts(css("dialog dt")).size == 5
-  tab.press("escape")
-  tab.click("“Good morning, then.”")
-  expect tab.count(css("dialog")) == 0 and tally(tab)[1] == "4"
-}
-
 test "the sound starts off, and a morning plays through with it on" {
   tab = open_page()
   expect tab.attribute("Sound", "aria-pressed") == "false"

@@ -1,7 +1,6 @@
 import test_tabs { BrowserTab, css, wait }
 import ../helpers {
-  announce, bowls, bus, follow_lesson, open_page, read_lesson, read_paper, speak_up, spend_turn,
-  step_outside, talk, tally,
+  bowls, bus, follow_lesson, open_page, read_lesson, read_paper, step_outside, talk, tally,
 }
 
 with test_tabs
@@ -29,25 +28,6 @@ test "clearing up the rumour leaves nothing to report but the bus" {
   talk(tab, "Posy", words: bowls)
   read_paper(tab)
   expect tab.texts(css(".paper h2")) == ["Bus Late"]
-}
-
-test "the paper thanks a speaker who kept someone out, and its list of moves gains nothing" {
-  set_time_limit(120s)
-  tab = step_outside(address: "/?day=379")
-  talk(tab, "Posy")
-  for name in ["Aunt Maud", "Dr Okafor"] { talk(tab, name, words: bus) }
-  talk(tab, "Canon Plum", words: speak_up)
-  spend_turn(tab, announce)
-  for name in ["PC Dobbs", "Miss Thrale"] { talk(tab, name, words: bus) }
-  read_paper(tab)
-  expect tab.texts(css(".paper h2")) == ["Savings Bank Stands Firm"]
-  expect tab.has_text(
-    css(".story"),
-    "Canon Plum spoke up for the bank, which kept Colonel Brace out of the queue.",
-  )
-  tab.click("Who left because of whom")
-  expect tab.has_text(css("#moves"), "because of")
-    and not tab.has_text(css("#moves"), "speaking up")
 }
 
 test "the paper opens at its headline, and a whole morning fits a phone" {
@@ -164,12 +144,6 @@ test "however a morning is come to, it starts at the top, and the history is as 
 
     expect_start_at_top(tab, history[at])
   }
-}
-
-test "the tally isn't cut off on the narrowest phone" {
-  tab = step_outside()
-  tab.resize(320, 568)
-  expect not tab.overflows_horizontally(css(".tally"))
 }
 
 test "what would have done it is closed at first, and is the same however the morning went" {

@@ -1,5 +1,5 @@
 import test_tabs { BrowserTab, css, wait }
-import ../helpers { bus, click_square, name_button, step_outside, talk }
+import ../helpers { bus, click_square, name_button, step_outside, talk, tally }
 
 with test_tabs
 
@@ -54,4 +54,14 @@ test "a click on the aunt's name tag, or on her hat, picks her" {
   tab = step_outside()
   click_square(tab, 287.0, each(356.0, 232.0))
   expect tab.texts(css("#card h2")) == ["Aunt Maud"]
+}
+
+test "a click on someone in the picture shows their card, which gives nothing away" {
+  tab = step_outside()
+  click_square(tab, 287.0, 280.0)
+  expect tab.texts(css("#card hgroup > *"))
+    == ["Aunt Maud", "everybody's aunt · counts for 4", "Not asked yet"]
+  expect tab.count(css(".scales")) == 0 and tally(tab)[1] == "5"
+  click_square(tab, 330.0, 560.0)
+  expect tab.count(css("#card")) == 0
 }
