@@ -81,6 +81,9 @@ pub fn queue(tab: BrowserTab) -> List<Text> { tab.texts(css("#queue li")) }
 // The time, the turns left, how many want their money, and how many the till can pay.
 pub fn tally(tab: BrowserTab) -> List<Text> { tab.texts(css(".tally dd")) }
 
+// What the masthead marks as the morning that's showing.
+pub fn current_morning(tab: BrowserTab) -> List<Text> { tab.texts(css("nav [aria-current]")) }
+
 // Clicks wherever the pointer is, whatever has come under it.
 pub fn click_in_place(tab: BrowserTab) {
   tab.pointer_down()

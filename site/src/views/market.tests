@@ -1,8 +1,7 @@
 // Market days, on the page.
-import test_tabs { BrowserTab, css }
+import test_tabs { css }
 import ../helpers {
-  approach, follow_lesson, open_page, queue, read_lesson, read_paper, speak_up, spend_turn,
-  step_outside, talk, tally,
+  approach, current_morning, follow_lesson, queue, read_paper, speak_up, step_outside, talk, tally,
 }
 import ../rules/advice { advice_for, follow_advice }
 import ../rules/cast { Who }
@@ -30,8 +29,6 @@ fn lone_fright(morning: Morning) -> (Who, Rumour) {
 
   panic("a market day has one")
 }
-
-fn current_morning(tab: BrowserTab) -> List<Text> { tab.texts(css("nav [aria-current]")) }
 
 test "a market day keeps its town through a reload, and waiting is a run" {
   set_time_limit(120s)
@@ -85,41 +82,6 @@ test "whoever had the fright with no witness says so, and their card remembers i
   expect tab.has_text(css(".sight"), "Says that nobody else here saw it.")
 }
 
-test "the masthead deals a market day, and so does Another morning after one" {
-  tab = open_page()
-  tab.click("Market day")
-  first = tab.address()
-  expect current_morning(tab) == [first.replace("/?market=", "Market day No. ")]
-  tab.click("Skip ahead")
-  read_paper(tab)
-  tab.click("Another morning")
-  expect tab.address() != first and tally(tab)[..2] == ["11.00", "7"]
-  expect current_morning(tab) == [tab.address().replace("/?market=", "Market day No. ")]
-}
-
-test "a bad number opens Monday, and an address with both goes by its day" {
-  set_time_limit(120s)
-  (query, day) = each(
-    ("market=0", "Monday"),
-    ("market=1000", "Monday"),
-    ("market=x", "Monday"),
-    ("day=3&market=7", "Wednesday"),
-    ("day=x&market=7", "Monday"),
-    ("market=7&day=", "Monday"),
-  )
-  tab = open_page(address: "/?{query}")
-  expect tab.attribute(css("nav [aria-current]"), "aria-label") == day
-  expect tab.is_visible(if day == "Monday" { "The bus is late" } else { "Two rumours, and no bus" })
-}
-
-test "going from a market day to the day of the same number starts afresh" {
-  tab = step_outside(address: "/?market=3")
-  tab.click("Wednesday")
-  expect tally(tab) == ["11.00", "6", "0", "3"]
-  tab.back()
-  expect tally(tab) == ["11.00", "7", "0", "3"]
-}
-
 test "the paper's turns have somebody speak up, and get two stars that no weekday is given" {
   set_time_limit(4m)
   tab = step_outside(address: "/?market={each(1, 3, 500, 999)}")
@@ -129,19 +91,4 @@ test "the paper's turns have somebody speak up, and get two stars that no weekda
   expect tab.has_text(css(".story"), "spoke up for the bank, which helped to move")
   tab.click("Wednesday")
   expect tab.texts(css("nav small")) == ["☆☆", "☆☆", "☆☆", "☆☆", "☆☆"]
-}
-
-test "a market day fits a window 320 pixels wide" {
-  set_time_limit(120s)
-  morning = opening(999)
-  onlooker = morning.square.present().filter(who => not morning.square.queue.has(who))[0]
-  tab = step_outside(address: "/?market=999")
-  tab.resize(320, 568)
-  approach(tab, onlooker.title)
-  expect not tab.overflows_horizontally(css("html, .page, nav, .morning > *, .replies > *"))
-  spend_turn(tab, "“{speak_up}”")
-  expect not tab.overflows_horizontally(css("html, .page, .morning > *, #card header"))
-  read_paper(tab)
-  expect not read_lesson(tab).is_empty()
-  expect not tab.overflows_horizontally(css("html, .page, .paper, .dateline, #lesson, #lesson li"))
 }

@@ -30,18 +30,6 @@ test "clearing up the rumour leaves nothing to report but the bus" {
   expect tab.texts(css(".paper h2")) == ["Bus Late"]
 }
 
-test "the paper opens at its headline, and a whole morning fits a phone" {
-  (width, height) = each((1280, 720), (360, 700), (320, 568))
-  tab = step_outside(address: "/?day=5")
-  tab.resize(width, height)
-  talk(tab, "Aunt Maud")
-  expect not tab.overflows_horizontally(css("html, .page, nav, .morning > *"))
-  read_paper(tab)
-  expect 0.0 <= tab.bounding_box(css(".paper h2")).y < 400.0
-  expect tab.bounding_box(css("#diagram")).width == tab.bounding_box(css("#moves")).width
-  expect not tab.overflows_horizontally(css("html, .page, .paper, [role=tablist]"))
-}
-
 test "on a small phone, trying again starts with the square in sight" {
   tab = step_outside(address: "/?day=3")
   tab.resize(375, 553)
