@@ -81,6 +81,11 @@ pub fn queue(tab: BrowserTab) -> List<Text> { tab.texts(css("#queue li")) }
 // The time, the turns left, how many want their money, and how many the till can pay.
 pub fn tally(tab: BrowserTab) -> List<Text> { tab.texts(css(".tally dd")) }
 
+// What the head cashier is whispering, if anything.
+pub fn hint(tab: BrowserTab) -> List<Text> {
+  tab.texts(css(".counsel")).map(line => line.replace("The head cashier whispers: ", ""))
+}
+
 // What the masthead marks as the morning that's showing.
 pub fn current_morning(tab: BrowserTab) -> List<Text> { tab.texts(css("nav [aria-current]")) }
 

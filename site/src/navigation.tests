@@ -16,6 +16,22 @@ test "an old address opens the town that it has always opened" {
   expect tab.texts(css("#elsewhere li")) == ["Alfie", "Miss Wren", "Posy"]
 }
 
+test "the last day goes by its number, and its paper offers another morning" {
+  tab = open_page(address: "/?day=9999")
+  expect current_morning(tab) == ["No. 9999"]
+  expect tab.texts(css("#desk h2")) == ["The bus is late, as ever"]
+  tab.click("Skip ahead")
+  expect tally(tab) == ["11.25", "7", "15", "3"]
+  read_paper(tab)
+  expect tab.texts(css(".dateline span"))[0].equals_no_case_ascii("Morning No. 9999")
+  expect tab.texts(css(".paper footer button")) == ["Try this morning again", "Another morning"]
+}
+
+test "a fragment is dropped from the address, and its day opens all the same" {
+  tab = open_page(address: "/?day=2#desk")
+  expect tab.texts(css("#desk h2")) == ["The bus is late again"] and tab.address() == "/?day=2"
+}
+
 test "a bad number opens Monday, and an address with both goes by its day" {
   set_time_limit(120s)
   (query, day) = each(

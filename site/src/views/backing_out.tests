@@ -1,8 +1,8 @@
 // Backing out of a conversation, on the page.
 import test_tabs { BrowserTab, css, wait }
 import ../helpers {
-  announce, approach, back_out, bowls, bus, is_talking, queue, read_paper, speak_up, spend_turn,
-  step_outside, talk, tally,
+  announce, approach, back_out, bowls, bus, hint, is_talking, queue, read_paper, speak_up,
+  spend_turn, step_outside, talk, tally,
 }
 
 with test_tabs
@@ -145,9 +145,9 @@ test "a hint that was asked for is still showing after backing out, until the tu
   back_out(tab, "Old Tom")
   expect tab.count(css(".counsel")) == 0
   tab.click("Ask the head cashier for a hint")
-  hint = tab.texts(css(".counsel"))
+  given = hint(tab)
   back_out(tab, "Old Tom")
-  expect hint.size == 1 and tab.texts(css(".counsel")) == hint
+  expect given.size == 1 and hint(tab) == given
   talk(tab, "Old Tom")
   expect tab.count(css(".counsel")) == 0
 }

@@ -1,5 +1,7 @@
 import test_tabs { css, wait }
-import ../helpers { approach, click_square, name_button, step_outside, talk, tally }
+import ../helpers {
+  approach, bowls, click_square, name_button, speak_up, step_outside, talk, tally,
+}
 
 with test_tabs
 
@@ -33,4 +35,18 @@ test "a conversation can't be walked out of, or begun while the clock runs" {
   expect tab.is_disabled("Have a word") and tab.count(css("blockquote")) == 0
   wait(2s)
   expect tab.is_enabled("Have a word") and tally(tab)[..2] == ["11.40", "4"]
+}
+
+test "a witness agrees to speak up, and a passenger cares only for the bus" {
+  tab = step_outside()
+  talk(tab, "Alfie", words: speak_up)
+  expect tab.texts(css("blockquote"))
+    == ["With pleasure. It has never lost a penny of mine, and I shall say so."]
+  expect tab.texts(css(".for li")) == ["Aunt Maud queuing +4"]
+  expect tab.texts(css(".against li")) == ["Knows about the suitcase −6"]
+
+  talk(tab, "Miss Wren", words: bowls)
+  expect tab.texts(css("blockquote")) == ["I dare say. Will it make the bus come any sooner?"]
+  expect tab.texts(css(".for li")) == ["A bus to catch +9"]
+  expect tab.texts(css(".against li")) == ["Nothing"]
 }

@@ -1,5 +1,5 @@
 import test_tabs { css, wait }
-import ../helpers { announce, bowls, bus, open_page, queue, step_outside, talk, tally }
+import ../helpers { announce, bowls, bus, hint, open_page, queue, step_outside, talk, tally }
 
 with test_tabs
 
@@ -57,4 +57,21 @@ test "on other days a hint is free, and lasts for one turn" {
     and tally(tab)[1] == "5"
   talk(tab, queue(tab)[0])
   expect tab.count(css(".counsel")) == 0 and tab.is_visible("Ask the head cashier for a hint")
+}
+
+test "the hints point out someone who is wavering, and a lead that hasn't been followed" {
+  (second, expected) = each(
+    ("Mr Crumb", "Mr Crumb is wavering. A word about the bus would do it."),
+    ("Posy", "You were told to ask Alfie. So ask."),
+  )
+  tab = step_outside()
+  talk(tab, "Miss Wren")
+  talk(tab, second)
+  expect hint(tab) == [expected]
+}
+
+test "a lead comes before someone who is wavering" {
+  tab = step_outside()
+  for name in ["Miss Wren", "Mr Crumb", "Posy"] { talk(tab, name) }
+  expect hint(tab) == ["You were told to ask Alfie. So ask."]
 }

@@ -1,5 +1,5 @@
 import test_tabs { BoundingBox, BrowserTab, css, wait }
-import ../helpers { bus, click_at, read_paper, step_outside, talk }
+import ../helpers { announce, bus, click_at, read_paper, spend_turn, step_outside, talk }
 import ../picture/point { Point }
 import ../rules/cast { Who }
 import ../rules/days { Day, setup_for }
@@ -81,6 +81,29 @@ test "picking someone in the diagram shows their scales as they were, and fades 
   expect tab.count(css(".mind")) == 0
   tab.click("11.41 Aunt Maud because of your word about the bus")
   expect tab.texts(css(".mind .against li")) == ["Own hunch −1", "Told of the bus −2"]
+}
+
+test "picking a line shows its scales, and picking it again puts them away" {
+  tab = step_outside()
+  spend_turn(tab, announce)
+  read_paper(tab)
+  tab.click("Who left because of whom")
+  lines = tab.texts(css("#moves li"))
+  expect lines == [
+    "11.36 Canon Plum because of the announcement",
+    "11.36 Miss Lark because of the announcement and Canon Plum",
+    "11.36 Colonel Brace because of Canon Plum",
+    "11.36 Old Tom because of Colonel Brace",
+  ]
+
+  note = "Each arrow is something that was on the scales"
+  tab.click(lines[0])
+  expect tab.texts(css(".mind li"))
+    == ["Aunt Maud queuing +4", "Own hunch −3", "The announcement −1"]
+  expect tab.texts(css(".balance")) == ["On balance 0, not enough to queue"]
+  expect not tab.has_text(css(".inquiry"), note)
+  tab.click(lines[0])
+  expect tab.count(css(".mind")) == 0 and tab.has_text(css(".inquiry"), note)
 }
 
 test "the scales open under the line or the diagram on a phone, and beside them where there's room" {

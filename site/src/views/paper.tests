@@ -1,7 +1,14 @@
-import test_tabs { css }
-import ../helpers { bowls, bus, follow_lesson, read_lesson, read_paper, step_outside, talk, tally }
+import test_tabs { BrowserTab, css }
+import ../helpers {
+  announce, bowls, bus, follow_lesson, hint, read_lesson, read_paper, spend_turn, step_outside,
+  talk, tally,
+}
 
 with test_tabs
+
+const could_do_better = "This morning can end with nobody but the passengers in the queue."
+
+fn headlines(tab: BrowserTab) -> List<Text> { tab.texts(css(".paper hgroup > *")) }
 
 test "a clerk who does nothing reads of a run, and can try again" {
   tab = step_outside()
@@ -24,8 +31,40 @@ test "clearing up the rumour leaves nothing to report but the bus" {
   tab = step_outside()
   talk(tab, "Alfie")
   talk(tab, "Posy", words: bowls)
+  expect tally(tab) == ["11.45", "3", "0", "3"]
+  expect hint(tab) == ["I can think of nothing more. Stand still, and look solvent."]
   read_paper(tab)
-  expect tab.texts(css(".paper h2")) == ["Bus Late"]
+  expect headlines(tab)
+    == ["Bus Late", "Nothing else happens. Junior clerk thought to have had a quiet day"]
+  expect not tab.is_visible(could_do_better)
+}
+
+test "the paper of a bank that stands firm says that the morning can end better" {
+  tab = step_outside()
+  talk(tab, "Miss Wren")
+  for name in ["Aunt Maud", "Posy"] { talk(tab, name, words: bus) }
+  talk(tab, "Mr Crumb")
+  expect tab.texts(css(".against li")) == ["Own hunch −2", "Aunt Maud gave up −1"]
+  read_paper(tab)
+  expect headlines(tab) == [
+    "Savings Bank Stands Firm",
+    "All who asked were paid, and are expected to pay it back in tomorrow",
+  ]
+  expect tab.is_visible(could_do_better)
+}
+
+test "the announcement alone ends in a run, as the desk says at noon and the paper after it" {
+  tab = step_outside()
+  spend_turn(tab, announce)
+  expect tab.is_visible("Nothing yet. Somebody in this square must know something.")
+  spend_turn(tab, "Wait until noon")
+  expect tab.texts(css("#desk h2")) == ["Noon, and here is the bus"]
+  expect tab.texts(css("#verdict"))
+    == ["When the doors opened at noon, 5 people wanted their money, and the till could pay 3."]
+  read_paper(tab)
+  expect headlines(tab)
+    == ["Run on the Savings Bank", "Till runs dry at noon. Bank was perfectly sound until then"]
+  expect not tab.is_visible(could_do_better)
 }
 
 test "what would have done it is closed at first, and is the same however the morning went" {
