@@ -1,7 +1,7 @@
-import ../rules/advice { have_a_word }
 import ../rules/days { setup_for }
 import ../rules/monday
 import ../rules/morning { Morning }
+import ../rules/players { have_a_word }
 
 test "an arrow is as thick as its cause was heavy" {
   var morning = Morning(monday.setup())

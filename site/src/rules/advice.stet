@@ -128,34 +128,3 @@ fn most_calming(facts: [Fact], grounds: Grounds) -> Fact? {
 fn would_calm(fact: Fact, grounds: Grounds) -> Bool {
   not grounds.heard.has(:fact(fact)) and grounds.weight_of(:fact(fact)) < 0
 }
-
-// Spends a turn on `who`, says the best thing to them, and lets the five minutes pass.
-pub fn have_a_word(edit morning: Morning, who: Who) {
-  morning.approach(who)
-  morning.take_leave(best_word(morning, who))
-  morning.pass_time()
-}
-
-pub fn enlist(edit morning: Morning, who: Who) {
-  morning.approach(who)
-  morning.ask_to_speak_up()
-  morning.pass_time()
-}
-
-// Spends a turn as the head cashier would.
-pub fn follow_advice(edit morning: Morning) {
-  advice = advice_for(morning)
-  if advice is :enlist(who, _) {
-    enlist(edit morning, who)
-  } else if advice.person() is some(who) {
-    have_a_word(edit morning, who)
-  } else {
-    morning.wait()
-    morning.pass_time()
-  }
-}
-
-pub fn follow_advice_until_noon(edit morning: Morning) {
-  morning.pass_time()
-  while morning.is_clerk_free() { follow_advice(edit morning) }
-}

@@ -1,5 +1,6 @@
 import ./days { Address, setup_at }
 import ./monday
+import ./players { follow_advice, follow_advice_until_noon, have_a_word }
 import ./plays { Turn, take_turn }
 import ./square { Part }
 

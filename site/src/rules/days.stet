@@ -1,11 +1,13 @@
 // The mornings that can be played. The first five are the working week, and they go on from there.
 import random
-import ./advice { follow_advice_until_noon, have_a_word }
 import ./cast { Who }
 import ./deal { Recipe, deal, deal_market, onlooker_count }
 import ./hindsight { after_explaining, with_hindsight, witnessed_frights }
 import ./monday
 import ./morning { Morning, Outcome, Setup }
+import ./players {
+  announce, follow_advice_until_noon, have_a_word, opening, wait_a_turn, wait_until_noon,
+}
 
 pub const last_weekday = 5
 pub const last_day = 9999
@@ -60,30 +62,28 @@ pub fn setup_for_market(market: Market) -> Setup {
 // To stay out of the queue is no sign of being a witness, finding the witnesses isn't enough, and
 // the hints lead to a speaker.
 fn is_good_market(setup: Setup) -> Bool {
-  var opening = Morning(setup)
-  opening.pass_time()
-  outside = opening.square.present().filter(who => not opening.square.queue.has(who))
-  if outside.count(who => opening.scrap_of(who) is :hunch(_)) < onlooker_count { return false }
+  var morning = opening(setup)
+  outside = morning.square.present().filter(who => not morning.square.queue.has(who))
+  if outside.count(who => morning.scrap_of(who) is :hunch(_)) < onlooker_count { return false }
 
   // With no more than two to explain, these are the only orders.
   frights = witnessed_frights(setup.parts)
   for order in [frights, frights.reversed()] {
-    if by_doing_nothing(after_explaining(copy opening, order)) != :run { return false }
+    if by_doing_nothing(after_explaining(copy morning, order)) != :run { return false }
   }
 
-  follow_advice_until_noon(edit opening)
-  not opening.square.speeches.is_empty()
+  follow_advice_until_noon(edit morning)
+  not morning.square.speeches.is_empty()
 }
 
 fn is_good_puzzle(setup: Setup) -> Bool {
-  var opening = Morning(setup)
-  opening.pass_time()
-  is_crowded = opening.square.depositors().size * 2 >= setup.parts.size
+  morning = opening(setup)
+  is_crowded = morning.square.depositors().size * 2 >= setup.parts.size
   is_crowded
-    and with_hindsight(opening).outcome() == :calm
-    and by_advice(opening) != :run
-    and by_doing_nothing(opening) == :run
-    and not can_announcement_win(opening)
+    and with_hindsight(morning).outcome() == :calm
+    and by_advice(morning) != :run
+    and by_doing_nothing(morning) == :run
+    and not can_announcement_win(morning)
 }
 
 // The queue mustn't be all there in the first few minutes, or all gone after one word to the aunt.
@@ -98,8 +98,7 @@ fn is_harder_than_monday(setup: Setup) -> Bool {
 }
 
 fn by_doing_nothing(take morning: Morning) -> Outcome {
-  morning.wait_until_noon()
-  morning.pass_time()
+  wait_until_noon(edit morning)
   morning.outcome()
 }
 
@@ -107,16 +106,14 @@ fn by_doing_nothing(take morning: Morning) -> Outcome {
 fn can_announcement_win(take morning: Morning) -> Bool {
   while morning.is_clerk_free() {
     if by_announcement(copy morning) != :run { return true }
-    morning.wait()
-    morning.pass_time()
+    wait_a_turn(edit morning)
   }
 
   false
 }
 
 fn by_announcement(take morning: Morning) -> Outcome {
-  morning.announce()
-  morning.pass_time()
+  announce(edit morning)
   by_doing_nothing(morning)
 }
 

@@ -1,8 +1,11 @@
 // How a morning is won by someone who knows everything. The dealer keeps a town only if this gets
 // two stars, and the paper prints it.
-import ./advice { enlist, follow_advice_until_noon, have_a_word }
 import ./cast { Who }
 import ./morning { Deed, Morning, Setup }
+import ./players {
+  announce, enlist, follow_advice_until_noon, have_a_word, opening, talk, wait_a_turn,
+  wait_until_noon,
+}
 import ./square { Parts }
 
 pub data Fright { witness: Who, frightened: Who }
@@ -35,10 +38,10 @@ fn talk_round(edit morning: Morning, loner: Who) {
 }
 
 // Plays as someone who has read the paper already, and then goes by the hints.
-pub fn with_hindsight(opening: Morning) -> Morning {
-  parts = opening.square.parts
+pub fn with_hindsight(start: Morning) -> Morning {
+  parts = start.square.parts
   frights = witnessed_frights(parts)
-  var morning = after_explaining(opening, frights)
+  var morning = after_explaining(start, frights)
   for who, part in parts {
     if part.scrap is :scare(_) and not frights.any(fright => fright.frightened == who) {
       talk_round(edit morning, who)
@@ -54,20 +57,19 @@ pub data Call { minute: Int, who: Who, deed: Deed }
 
 // These get two stars, if any other turns are spent waiting.
 pub fn winning_calls(setup: Setup) -> List<Call> {
-  var opening = Morning(setup)
-  opening.pass_time()
-  var deeds = with_hindsight(opening).deeds
+  start = opening(setup)
+  var deeds = with_hindsight(start).deeds
 
   // A turn that made no difference would teach nothing.
   for turn in reverse 0..deeds.size {
     fewer = deeds[..turn] + deeds[turn + 1..]
-    if is_calm_after(copy opening, fewer) { deeds = fewer }
+    if is_calm_after(copy start, fewer) { deeds = fewer }
   }
 
   var calls = List<Call>()
   for turn, deed in deeds {
     who = deed.person() else continue
-    calls.push(Call { minute: opening.start_of_turn(turn), who, deed })
+    calls.push(Call { minute: start.start_of_turn(turn), who, deed })
   }
 
   calls
@@ -75,20 +77,16 @@ pub fn winning_calls(setup: Setup) -> List<Call> {
 
 fn is_calm_after(take morning: Morning, deeds: [Deed]) -> Bool {
   for deed in deeds {
-    if deed.person() is some(who) { morning.approach(who) }
     match deed {
-      :talk(_, told) => morning.take_leave(told)
-      :ask_to_speak_up(_) => morning.ask_to_speak_up()
-      :announce => morning.announce()
-      :wait => morning.wait()
+      :talk(who, told) => talk(edit morning, who, told: told)
+      :ask_to_speak_up(who) => enlist(edit morning, who)
+      :announce => announce(edit morning)
+      :wait => wait_a_turn(edit morning)
     }
-
-    morning.pass_time()
   }
 
   // A deed that couldn't be done isn't written down.
   if morning.deeds != deeds { return false }
-  morning.wait_until_noon()
-  morning.pass_time()
+  wait_until_noon(edit morning)
   morning.outcome() == :calm
 }

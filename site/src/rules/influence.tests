@@ -1,9 +1,9 @@
-import ./advice { have_a_word }
 import ./cast { Who }
 import ./days { Address }
 import ./grounds { Grounds }
 import ./monday
 import ./morning { Morning, Setup }
+import ./players { have_a_word }
 import ./plays { Turn, played_until_noon }
 
 fn opening(setup: Setup) -> Morning {

@@ -1,8 +1,9 @@
 // Generated mornings, for the tests of whatever is read from one.
-import ./advice { advice_for, follow_advice, have_a_word }
+import ./advice { advice_for }
 import ./cast { Who }
 import ./days { Address, setup_at }
 import ./morning { Morning }
+import ./players { follow_advice, have_a_word }
 
 // On a visit the clerk says the best thing. A chat picks someone who is here and something that
 // can be said to them, however unwise. To enlist is to ask one of those who can speak up.

@@ -4,13 +4,14 @@ import ../helpers { announce, read_paper, speak_up, spend_turn, step_outside, ta
 import ../picture/chart { Chart }
 import ../picture/looks { look_of }
 import ../picture/point { Point, point }
-import ../rules/advice { advice_for, best_word, enlist }
+import ../rules/advice { advice_for, best_word }
 import ../rules/cast { Who }
 import ../rules/days { Day, setup_for }
 import ../rules/evidence { Fact }
 import ../rules/grounds { Step }
 import ../rules/influence { Cause }
 import ../rules/morning { Morning }
+import ../rules/players { enlist }
 import ../words/speech { fact_line }
 
 with test_tabs

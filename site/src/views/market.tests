@@ -3,11 +3,12 @@ import test_tabs { css }
 import ../helpers {
   approach, current_morning, follow_lesson, queue, read_paper, speak_up, step_outside, talk, tally,
 }
-import ../rules/advice { advice_for, follow_advice }
+import ../rules/advice { advice_for }
 import ../rules/cast { Who }
 import ../rules/days { Market, setup_for_market }
 import ../rules/evidence { Rumour }
 import ../rules/morning { Morning }
+import ../rules/players { follow_advice }
 import ../words/lines { subject, truth }
 import ../words/speech { fact_line }
 

@@ -1,5 +1,5 @@
-import ../rules/advice { have_a_word }
 import ../rules/monday
+import ../rules/players { have_a_word }
 
 fn monday_with(visits: [Who], announces: Bool) -> Morning {
   var morning = Morning(monday.setup())
