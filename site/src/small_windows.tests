@@ -1,8 +1,9 @@
 // The page on a phone. test/large_text.mjs tries it with large text too.
 import test_tabs { css }
+import ./helpers { approach, read_lesson, read_paper, speak_up, spend_turn, step_outside, talk }
 import ./rules/days { setup_for_market }
 import ./rules/morning { Morning }
-import ./helpers { approach, read_lesson, read_paper, speak_up, spend_turn, step_outside, talk }
+import ./rules/players { opening }
 
 with test_tabs
 
@@ -20,8 +21,7 @@ test "the paper opens at its headline, and a whole morning fits a phone" {
 
 test "a market day fits a window 320 pixels wide" {
   set_time_limit(120s)
-  var morning = Morning(setup_for_market(999))
-  morning.pass_time()
+  morning = opening(setup_for_market(999))
   onlooker = morning.square.present().filter(who => not morning.square.queue.has(who))[0]
   tab = step_outside(address: "/?market=999")
   tab.resize(320, 568)

@@ -1,5 +1,6 @@
 import ../rules/days { Address }
 import ../rules/monday
+import ../rules/players { opening }
 import ../rules/plays { Turn, played_until_noon }
 
 test "people walk to their places in the queue, in its order" {
@@ -16,8 +17,7 @@ test "people walk to their places in the queue, in its order" {
 }
 
 test "a click finds the nearest person, and nobody on bare cobbles" {
-  var morning = Morning(monday.setup())
-  morning.pass_time()
+  morning = opening(monday.setup())
   var crowd = Crowd(morning)
   crowd.follow(morning, 10.0)
   expect crowd.person_near(point(268.0, 280.0)) == Who.maud

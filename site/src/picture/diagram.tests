@@ -1,11 +1,9 @@
 import ../rules/days { setup_for }
 import ../rules/monday
-import ../rules/morning { Morning }
-import ../rules/players { have_a_word }
+import ../rules/players { enlist, have_a_word, opening }
 
 test "an arrow is as thick as its cause was heavy" {
-  var morning = Morning(monday.setup())
-  morning.pass_time()
+  morning = opening(monday.setup())
   record = morning.square.record
   arrows = Chart(morning.square, :joined).arrows
 
@@ -15,12 +13,9 @@ test "an arrow is as thick as its cause was heavy" {
 }
 
 test "an arrow from a speaker is as thick as they are respected" {
-  var morning = Morning(setup_for(2))
-  morning.pass_time()
+  var morning = opening(setup_for(2))
   for who in [Who.tom, :maud] { have_a_word(edit morning, who) }
-  morning.approach(:maud)
-  morning.ask_to_speak_up()
-  morning.pass_time()
+  enlist(edit morning, :maud)
   arrows = Chart(morning.square, :left).arrows.filter(arrow => arrow.influence.cause is :speech(_))
   expect arrows.map(arrow => thickness(arrow, morning.square).to_fixed(1)) == ["5.1"]
 }

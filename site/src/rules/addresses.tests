@@ -5,6 +5,7 @@ import ./advice { advice_for }
 import ./days { last_day, last_market, setup_for, setup_for_market }
 import ./evidence { Scrap }
 import ./morning { Morning, Setup }
+import ./players { opening }
 import ./plays { Turn, take_turn }
 
 fn scrap_name(scrap: Scrap) -> Text {
@@ -71,8 +72,7 @@ test "every market day has a town of its own, and it's the one that it has alway
 
 // Each hint that's given, and then each decision that was made.
 fn transcript(setup: Setup, first_turn: Turn) -> List<Text> {
-  var morning = Morning(setup), hints = List<Text>()
-  morning.pass_time()
+  var morning = opening(setup), hints = List<Text>()
   for turn in 0..setup.turns {
     hints.push(advice_line(advice_for(morning)))
     take_turn(edit morning, if turn == 0 { first_turn } else { :take_hint })

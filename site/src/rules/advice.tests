@@ -1,17 +1,11 @@
 import ./days { Address, setup_at }
 import ./monday
-import ./players { follow_advice, follow_advice_until_noon, have_a_word }
+import ./players { follow_advice, follow_advice_until_noon, have_a_word, opening, wait_a_turn }
 import ./plays { Turn, take_turn }
 import ./square { Part }
 
-fn opening() -> Morning {
-  var morning = Morning(monday.setup())
-  morning.pass_time()
-  morning
-}
-
 test "on Monday the advice goes from the bus to the aunt to the rumour" {
-  var morning = opening(), given = List<Advice>()
+  var morning = opening(monday.setup()), given = List<Advice>()
   while morning.is_clerk_free() {
     advice = advice_for(morning)
     given.push(advice)
@@ -32,8 +26,7 @@ test "the advice doesn't change with a secret that the clerk hasn't heard" {
   var setup = monday.setup()
   setup.parts[:alfie].scrap = :explanation(:sacks)
   setup.parts[:posy].scrap = :scare(:sacks)
-  var other = Morning(setup), morning = opening()
-  other.pass_time()
+  var other = opening(setup), morning = opening(monday.setup())
   for who in [Who.wren, :crumb] {
     expect advice_for(other) == advice_for(morning)
     have_a_word(edit other, who)
@@ -46,21 +39,20 @@ test "the advice doesn't change with a secret that the clerk hasn't heard" {
 test "someone who won't be moved leads to whoever they're watching" {
   var setup = monday.setup()
   setup.parts[:crumb].scrap = :hunch(:nothing)
-  var morning = Morning(setup)
-  morning.pass_time()
+  var morning = opening(setup)
   for who in [Who.wren, :crumb] { have_a_word(edit morning, who) }
   expect advice_for(morning) == :trace(:maud, :crumb)
 }
 
 test "a note names the witness, and nobody has one until they've been met" {
-  var morning = opening()
+  var morning = opening(monday.setup())
   expect note_on(morning, :posy) is none
   have_a_word(edit morning, :posy)
   expect note_on(morning, :posy)?.lead == Who.alfie
 }
 
 test "the best word is never one that spreads a rumour" {
-  var morning = opening()
+  var morning = opening(monday.setup())
   have_a_word(edit morning, :alfie)
   morning.approach(:maud)
   expect morning.can_tell(:maud, :explanation(:suitcase)) and best_word(morning, :maud) is none
@@ -73,9 +65,7 @@ fn opening_with_neighbour(neighbour: Who, is_market_day: Bool = true) -> Morning
   setup.parts[:alfie].scrap = :hunch(:flood)
   setup.parts[:posy].can_see = [neighbour]
   setup.parts[neighbour] = Part { scrap: :hunch(:cousin) }
-  var morning = Morning(setup)
-  morning.pass_time()
-  morning
+  opening(setup)
 }
 
 test "on a market day, and on no other, the advice is to enlist someone who would tip the scales" {
@@ -91,10 +81,7 @@ test "a speaker who needs the bus as well is advised only if there's time for bo
   waits = each(1, 2)
   var morning = opening_with_neighbour(:okafor)
   for who in [Who.posy, :wren] { have_a_word(edit morning, who) }
-  for _ in 0..waits {
-    morning.wait()
-    morning.pass_time()
-  }
+  for _ in 0..waits { wait_a_turn(edit morning) }
 
   expect (advice_for(morning) == :enlist(:okafor, :posy)) == (waits == 1)
   follow_advice_until_noon(edit morning)
@@ -108,8 +95,7 @@ test "a speaker who counts for too little isn't advised" {
 }
 
 test "a hint can always be taken, and what it says is so" (address: Address, turns: List<Turn>) {
-  var morning = Morning(setup_at(address))
-  morning.pass_time()
+  var morning = opening(setup_at(address))
   for turn in turns {
     square = copy morning.square
     advice = advice_for(morning)

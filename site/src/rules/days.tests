@@ -23,33 +23,28 @@ test "every scare has one witness, and people only watch others who come to town
 }
 
 test "a morning is lost by waiting, and won by taking advice" (day: Day) {
-  var idle = Morning(setup_for(day))
-  idle.pass_time()
+  var idle = opening(setup_for(day))
   var advised = copy idle
-  idle.wait_until_noon()
-  idle.pass_time()
+  wait_until_noon(edit idle)
   expect idle.square.depositors().size > idle.till
 
   for _ in 0..advised.turns {
     if advice_for(advised).person() is some(who) { have_a_word(edit advised, who) }
   }
 
-  advised.wait_until_noon()
-  advised.pass_time()
+  wait_until_noon(edit advised)
   expect advised.is_over() and advised.square.depositors().size <= advised.till
 }
 
 test "a passenger is always at the front, and the witnesses never queue" (day: Day) {
-  var morning = Morning(setup_for(day))
-  morning.pass_time()
+  morning = opening(setup_for(day))
   scraps = morning.square.queue.people.map(who => morning.scrap_of(who))
   expect scraps[0] == :ticket and scraps.count(scrap => scrap == :ticket) == 2
   expect not scraps.any(scrap => scrap is :explanation(_))
 }
 
 test "after Monday, the bus and the aunt aren't enough" (day: Day) {
-  var morning = Morning(setup_for(day))
-  morning.pass_time()
+  var morning = opening(setup_for(day))
   have_a_word(edit morning, morning.square.queue.people[0])
   have_a_word(edit morning, :maud)
   expect (by_doing_nothing(morning) == :run) == (day > 1)
@@ -58,10 +53,8 @@ test "after Monday, the bus and the aunt aren't enough" (day: Day) {
 // Each of these days first deals a town that the announcement wins, on the first turn or the
 // second.
 test "the announcement alone doesn't win, even after waiting for a latecomer" {
-  var morning = Morning(setup_for(each(132, 1436)))
-  morning.pass_time()
+  var morning = opening(setup_for(each(132, 1436)))
   expect by_announcement(morning) == :run
-  morning.wait()
-  morning.pass_time()
+  wait_a_turn(edit morning)
   expect by_announcement(morning) == :run
 }

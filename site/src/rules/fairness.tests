@@ -1,5 +1,6 @@
 // Plays every morning that has an address, since an unfair one can be one in a thousand. The
-// players here are kept apart from the dealer's own, so that a slip in those is noticed.
+// players here are kept apart from the dealer's own, so that a slip in those is noticed. That's why
+// it has an `opening` and a `talk` too, and mustn't import players.stet.
 import ./advice { advice_for, best_word }
 import ./cast { Who }
 import ./days { last_day, last_market, setup_for, setup_for_market }

@@ -3,14 +3,8 @@ import ./days { Address }
 import ./grounds { Grounds }
 import ./monday
 import ./morning { Morning, Setup }
-import ./players { have_a_word }
+import ./players { announce, have_a_word, opening }
 import ./plays { Turn, played_until_noon }
-
-fn opening(setup: Setup) -> Morning {
-  var morning = Morning(setup)
-  morning.pass_time()
-  morning
-}
 
 // Each influence as "cause > person".
 fn arrows(morning: Morning, step: Step) -> List<Text> {
@@ -63,8 +57,7 @@ test "an announcement that backfires is blamed" {
   setup.parts[:tom].scrap = :hunch(:nothing)
   setup.parts[:tom].can_see = []
   var morning = opening(setup)
-  morning.announce()
-  morning.pass_time()
+  announce(edit morning)
   expect arrows(morning, :joined).last() == "announcement > tom"
 }
 

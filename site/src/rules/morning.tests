@@ -1,30 +1,17 @@
 import ./days { Address, setup_at }
 import ./monday
+import ./players { announce, opening, talk, wait_until_noon }
 import ./plays { Turn, played_until_noon, take_turn }
 import ./square { Part }
 
-// Monday, at the moment when the clerk comes out.
-fn opening() -> Morning {
-  var morning = Morning(monday.setup())
-  morning.pass_time()
-  morning
-}
-
-fn talk(edit morning: Morning, who: Who, told: Fact? = none) {
-  morning.approach(who)
-  morning.take_leave(told)
-  morning.pass_time()
-}
-
 fn outcome_at_noon(edit morning: Morning) -> Outcome {
-  morning.wait_until_noon()
-  morning.pass_time()
+  wait_until_noon(edit morning)
   expect morning.is_over()
   morning.outcome()
 }
 
 test "left alone, Monday ends in a run" {
-  var morning = opening()
+  var morning = opening(monday.setup())
   expect morning.square.minute == 35 and morning.turns_left() == 5
   expect morning.square.depositors()
     == [:posy, :maud, :crumb, :tubb, :haddock, :plum, :lark, :brace, :tom]
@@ -32,35 +19,33 @@ test "left alone, Monday ends in a run" {
 }
 
 test "moving the aunt does more than the announcement" {
-  var announced = opening(), persuaded = opening()
-  announced.announce()
-  announced.pass_time()
+  var announced = opening(monday.setup()), persuaded = opening(monday.setup())
+  announce(edit announced)
   expect outcome_at_noon(edit announced) == :run
 
   talk(edit persuaded, :wren)
-  talk(edit persuaded, :maud, :late_bus)
+  talk(edit persuaded, :maud, told: :late_bus)
   expect outcome_at_noon(edit persuaded) == :held
   expect persuaded.square.depositors() == [:posy, :tubb]
 }
 
 test "explaining the suitcase to Posy leaves only the passengers" {
-  var morning = opening()
+  var morning = opening(monday.setup())
   talk(edit morning, :alfie)
-  talk(edit morning, :posy, :explanation(:suitcase))
+  talk(edit morning, :posy, told: :explanation(:suitcase))
   expect outcome_at_noon(edit morning) == :calm
   expect morning.square.queue.people == [:wren, :lomax]
 }
 
 test "the till holds if it can pay exactly those who are waiting" {
   for (till, outcome) in [(8, Outcome.run), (9, Outcome.held)] {
-    var morning = Morning(Setup { ..monday.setup(), till })
-    morning.pass_time()
+    var morning = opening(Setup { ..monday.setup(), till })
     expect outcome_at_noon(edit morning) == outcome
   }
 }
 
 test "a fact can't be told before it's learned, or twice, or to its source" {
-  var morning = opening()
+  var morning = opening(monday.setup())
   morning.approach(:maud)
   morning.take_leave(:late_bus)
   expect morning.talking_to == Who.maud and morning.turns_left() == 5
@@ -70,12 +55,12 @@ test "a fact can't be told before it's learned, or twice, or to its source" {
   talk(edit morning, :wren)
   expect morning.facts() == [:late_bus]
   expect morning.can_tell(:maud, :late_bus) and not morning.can_tell(:lomax, :late_bus)
-  talk(edit morning, :maud, :late_bus)
+  talk(edit morning, :maud, told: :late_bus)
   expect not morning.can_tell(:maud, :late_bus)
 }
 
 test "the clerk does one thing at a time, and only with people who are here" {
-  var morning = opening()
+  var morning = opening(monday.setup())
   morning.approach(:okafor)
   expect morning.talking_to is none
   morning.approach(:wren)
@@ -104,7 +89,7 @@ test "the announcement is made once, and a latecomer misses it" {
 }
 
 test "nothing can be done after the last turn" {
-  var morning = opening()
+  var morning = opening(monday.setup())
   for _ in 0..5 { talk(edit morning, :tom) }
   expect morning.is_over()
   talk(edit morning, :alfie)
@@ -117,16 +102,15 @@ test "a fact reaches only the person who is told it, however full the square is"
     _ = setup.parts.get_or_insert(who, Part { scrap: :hunch(:nothing) })
   }
 
-  var morning = Morning(setup)
-  morning.pass_time()
+  var morning = opening(setup)
   talk(edit morning, :wren)
-  talk(edit morning, :maud, :late_bus)
+  talk(edit morning, :maud, told: :late_bus)
   expect morning.deeds == [:talk(:wren, none), :talk(:maud, :late_bus)]
   expect Who.all.filter(who => not morning.square.grounds_of(who).heard.is_empty()) == [:maud]
 }
 
 test "a first word can't be backed out of, and nor can words that have been said" {
-  var morning = opening()
+  var morning = opening(monday.setup())
   morning.approach(:wren)
   morning.back_out()
   expect morning.talking_to == Who.wren
@@ -144,8 +128,7 @@ test "backing out with everyone who has been met, on every turn, changes nothing
   address: Address,
   turns: List<Turn>,
 ) {
-  var morning = Morning(setup_at(address))
-  morning.pass_time()
+  var morning = opening(setup_at(address))
   for turn in turns {
     if morning.is_over() { break }
     for who in copy morning.met {
@@ -158,7 +141,6 @@ test "backing out with everyone who has been met, on every turn, changes nothing
     take_turn(edit morning, turn)
   }
 
-  morning.wait_until_noon()
-  morning.pass_time()
+  wait_until_noon(edit morning)
   expect morning == played_until_noon(address, turns)
 }

@@ -3,7 +3,7 @@ import ./advice { advice_for }
 import ./cast { Who }
 import ./days { Address, setup_at }
 import ./morning { Morning }
-import ./players { follow_advice, have_a_word }
+import ./players { follow_advice, have_a_word, opening, wait_until_noon }
 
 // On a visit the clerk says the best thing. A chat picks someone who is here and something that
 // can be said to them, however unwise. To enlist is to ask one of those who can speak up.
@@ -40,10 +40,8 @@ pub fn take_turn(edit morning: Morning, turn: Turn) {
 }
 
 pub fn played_until_noon(address: Address, turns: [Turn]) -> Morning {
-  var morning = Morning(setup_at(address))
-  morning.pass_time()
+  var morning = opening(setup_at(address))
   for turn in turns { take_turn(edit morning, turn) }
-  morning.wait_until_noon()
-  morning.pass_time()
+  wait_until_noon(edit morning)
   morning
 }

@@ -6,31 +6,9 @@ import ./evidence { Fact }
 import ./grounds { Sighting, Step }
 import ./influence { influences }
 import ./morning { Morning }
+import ./players { announce, enlist, opening, talk, wait_until_noon }
 import ./plays { Turn, played_until_noon }
 import ./square { Part }
-
-fn opening(day: Day) -> Morning {
-  var morning = Morning(setup_for(day))
-  morning.pass_time()
-  morning
-}
-
-fn talk(edit morning: Morning, who: Who, told: Fact? = none) {
-  morning.approach(who)
-  morning.take_leave(told)
-  morning.pass_time()
-}
-
-fn ask(edit morning: Morning, who: Who) {
-  morning.approach(who)
-  morning.ask_to_speak_up()
-  morning.pass_time()
-}
-
-fn wait_until_noon(edit morning: Morning) {
-  morning.wait_until_noon()
-  morning.pass_time()
-}
 
 // Each such move from the minute `since` onward, with the minute that the clock then showed.
 fn moves(morning: Morning, step: Step, since: Int) -> List<(Int, Who)> {
@@ -64,13 +42,13 @@ fn causes_of(morning: Morning, who: Who) -> List<Text> {
 }
 
 test "on Tuesday the aunt's leaving doesn't move the Canon, but her speaking up does" {
-  var morning = opening(2)
+  var morning = opening(setup_for(2))
   talk(edit morning, :tom)
   talk(edit morning, :maud, told: :late_bus)
   expect moves(morning, :left, 40)[0] == (41, :maud)
   expect morning.square.queue.has(:plum) and morning.square.grounds_of(:plum).balance() == 1
 
-  ask(edit morning, :maud)
+  enlist(edit morning, :maud)
   expect moves(morning, :left, 45) == [(46, :plum)] and balance_on_moving(morning, :plum) == -2
   wait_until_noon(edit morning)
   expect morning.square.depositors().size == 3 and morning.outcome() == :run
@@ -82,10 +60,10 @@ test "on Tuesday the aunt's leaving doesn't move the Canon, but her speaking up 
 }
 
 test "on Thursday the Colonel's speaking up spreads in waves, and the rest keep their order" {
-  var morning = opening(4)
+  var morning = opening(setup_for(4))
   talk(edit morning, :posy)
   talk(edit morning, :brace, told: :late_bus)
-  ask(edit morning, :brace)
+  enlist(edit morning, :brace)
   expect moves(morning, :left, 40) == [
     (41, :wren), (41, :thrale), (41, :figaro), (42, :dobbs), (42, :mistry), (43, :okafor),
     (43, :grimes), (44, :haddock),
@@ -97,14 +75,13 @@ test "on Thursday the Colonel's speaking up spreads in waves, and the rest keep 
 }
 
 test "speaking up ends when the speaker joins the queue" {
-  var morning = opening(2)
+  var morning = opening(setup_for(2))
   talk(edit morning, :tom)
   talk(edit morning, :thrale, told: :late_bus)
-  ask(edit morning, :thrale)
+  enlist(edit morning, :thrale)
   expect morning.square.is_speaking_up(:thrale) and morning.square.minute == 50
 
-  morning.announce()
-  morning.pass_time()
+  announce(edit morning)
   expect moves(morning, :joined, 50) == [(51, :thrale), (51, :wren)]
   expect balance_on_moving(morning, :thrale) == 1 and not morning.square.is_speaking_up(:thrale)
   expect morning.square.grounds_of(:wren).sightings.has(Sighting { who: :thrale, step: :joined })
@@ -115,18 +92,18 @@ test "speaking up ends when the speaker joins the queue" {
 }
 
 test "a speaker whom nobody can see costs a turn, and makes nobody think again" {
-  var morning = opening(1)
+  var morning = opening(setup_for(1))
   decisions = morning.square.record.size
-  ask(edit morning, :alfie)
+  enlist(edit morning, :alfie)
   expect morning.square.is_speaking_up(:alfie) and morning.square.record.size == decisions
   expect morning.square.grounds_of(:alfie).balance() == -2 and morning.turns_left() == 4
 }
 
 test "someone who is speaking up already, or is in the queue, can't be asked" {
-  var morning = opening(1)
-  ask(edit morning, :alfie)
+  var morning = opening(setup_for(1))
+  enlist(edit morning, :alfie)
   who = each(Who.alfie, Who.posy)
-  ask(edit morning, who)
+  enlist(edit morning, who)
   expect morning.talking_to == who and morning.deeds == [:ask_to_speak_up(:alfie)]
 }
 
@@ -134,9 +111,8 @@ test "a speaker who never queued gets an arrow, and the story names every speake
   var setup = setup_for(1)
   setup.parts[:tubb].can_see = [:posy, :alfie]
   setup.parts[:quill] = Part { scrap: :hunch(:nothing) }
-  var morning = Morning(setup)
-  morning.pass_time()
-  for who in [Who.quill, :alfie] { ask(edit morning, who) }
+  var morning = opening(setup)
+  for who in [Who.quill, :alfie] { enlist(edit morning, who) }
   wait_until_noon(edit morning)
   expect causes_of(morning, :tubb) == ["alfie speaking at 40"]
   expect story(morning)[3].starts_with(
@@ -144,16 +120,11 @@ test "a speaker who never queued gets an arrow, and the story names every speake
   )
 }
 
-fn announce(edit morning: Morning) {
-  morning.announce()
-  morning.pass_time()
-}
-
 test "the Canon is thanked for keeping the Colonel out, and no arrow comes of it" {
-  var morning = opening(379)
+  var morning = opening(setup_for(379))
   talk(edit morning, :posy)
   for who in [Who.maud, :okafor] { talk(edit morning, who, told: :late_bus) }
-  ask(edit morning, :plum)
+  enlist(edit morning, :plum)
   announce(edit morning)
   expect not morning.square.queue.has(:brace) and morning.square.grounds_of(:brace).balance() == -1
 
@@ -169,10 +140,10 @@ test "a speaker keeps out only those who would have joined" {
     (true, "which kept Miss Thrale, Mr Gudgeon and Mrs Tubb out of the queue"),
     (false, "but it moved nobody"),
   )
-  var morning = opening(229)
+  var morning = opening(setup_for(229))
   talk(edit morning, :posy)
   talk(edit morning, :maud, told: :late_bus)
-  ask(edit morning, :plum)
+  enlist(edit morning, :plum)
   if announces { announce(edit morning) }
   wait_until_noon(edit morning)
   expect story(morning)[3].contains("Canon Plum spoke up for the bank, {effect}.")
@@ -181,10 +152,10 @@ test "a speaker keeps out only those who would have joined" {
 test "someone who joins in the end wasn't kept out" {
   (tells_lomax, effect) =
     each((false, "which kept Mr Lomax out of the queue"), (true, "but it moved nobody"))
-  var morning = opening(40)
+  var morning = opening(setup_for(40))
   talk(edit morning, :tom)
   for who in [Who.maud, :plum, :lark] { talk(edit morning, who, told: :late_bus) }
-  ask(edit morning, :quill)
+  enlist(edit morning, :quill)
   announce(edit morning)
   if tells_lomax { talk(edit morning, :lomax, told: :explanation(:telegram)) }
   wait_until_noon(edit morning)
@@ -193,10 +164,10 @@ test "someone who joins in the end wasn't kept out" {
 }
 
 test "a speaker who helped to move someone is still thanked for just that" {
-  var morning = opening(2)
+  var morning = opening(setup_for(2))
   talk(edit morning, :tom)
   talk(edit morning, :maud, told: :late_bus)
-  ask(edit morning, :maud)
+  enlist(edit morning, :maud)
   announce(edit morning)
   wait_until_noon(edit morning)
   expect story(morning)[3]

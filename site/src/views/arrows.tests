@@ -11,7 +11,7 @@ import ../rules/evidence { Fact }
 import ../rules/grounds { Step }
 import ../rules/influence { Cause }
 import ../rules/morning { Morning }
-import ../rules/players { enlist }
+import ../rules/players { enlist, opening, wait_until_noon }
 import ../words/speech { fact_line }
 
 with test_tabs
@@ -23,22 +23,17 @@ data Game { tab: BrowserTab, morning: Morning }
 data Showing { tab: BrowserTab, chart: Chart, step: Step, scale: F64 }
 
 fn start(day: Day) -> Game {
-  var morning = Morning(setup_for(day))
-  morning.pass_time()
-  Game { tab: step_outside(address: "/?day={day}"), morning }
+  Game { tab: step_outside(address: "/?day={day}"), morning: opening(setup_for(day)) }
 }
 
 fn Game.talk(edit self, who: Who, told: Fact?) {
   talk(@tab, who.title, words: told.map(fact => fact_line(fact)) else "Good morning, then.")
-  @morning.approach(who)
-  @morning.take_leave(told)
-  @morning.pass_time()
+  players.talk(edit @morning, who, told: told)
 }
 
 fn Game.finish(edit self) {
   read_paper(@tab)
-  @morning.wait_until_noon()
-  @morning.pass_time()
+  wait_until_noon(edit @morning)
 }
 
 fn Game.show(self, step: Step) -> Showing {
@@ -168,8 +163,7 @@ test "both of Friday's diagrams have every line, arrowhead and face of their lay
   set_time_limit(120s)
   var game = start(5)
   spend_turn(game.tab, announce)
-  game.morning.announce()
-  game.morning.pass_time()
+  players.announce(edit game.morning)
   for _ in 0..5 {
     who = advice_for(game.morning).person() else break
     var ahead = copy game.morning

@@ -3,7 +3,7 @@ import ../helpers { announce, bus, click_at, read_paper, spend_turn, step_outsid
 import ../picture/point { Point }
 import ../rules/cast { Who }
 import ../rules/days { Day, setup_for }
-import ../rules/morning { Morning }
+import ../rules/players { opening }
 
 with test_tabs
 
@@ -11,8 +11,7 @@ const canvas = "#diagram"
 
 // Where a day's diagram puts someone, moved by `offset`, in pixels from the canvas's corner.
 fn spot(tab: BrowserTab, who: Who, offset: Point = Point {}, day: Day = 1) -> Point {
-  var morning = Morning(setup_for(day))
-  morning.pass_time()
+  morning = opening(setup_for(day))
   chart = Chart(morning.square, :joined)
   move =
     morning.square.record.find_where(decision => decision.who() == who and decision.step == :joined)

@@ -8,17 +8,11 @@ import ../rules/cast { Who }
 import ../rules/days { Market, setup_for_market }
 import ../rules/evidence { Rumour }
 import ../rules/morning { Morning }
-import ../rules/players { follow_advice }
+import ../rules/players { follow_advice, opening }
 import ../words/lines { subject, truth }
 import ../words/speech { fact_line }
 
 with test_tabs
-
-fn opening(market: Market) -> Morning {
-  var morning = Morning(setup_for_market(market))
-  morning.pass_time()
-  morning
-}
 
 // The fright that had no witness, and whoever had it.
 fn lone_fright(morning: Morning) -> (Who, Rumour) {
@@ -34,7 +28,7 @@ fn lone_fright(morning: Morning) -> (Who, Rumour) {
 test "a market day keeps its town through a reload, and waiting is a run" {
   set_time_limit(120s)
   market = each(1, 500, 999)
-  town = opening(market).square.queue.people.map(who => "{who.title}")
+  town = opening(setup_for_market(market)).square.queue.people.map(who => "{who.title}")
   tab = step_outside(address: "/?market={market}")
   expect queue(tab) == town and current_morning(tab) == ["Market day No. {market}"]
   tab.reload()
@@ -45,7 +39,7 @@ test "a market day keeps its town through a reload, and waiting is a run" {
   read_paper(tab)
   expect tab.texts(css(".paper h2")) == ["Run on the Savings Bank"]
   expect tab.texts(css(".dateline span"))[0].equals_no_case_ascii("Market day No. {market}")
-  (who, rumour) = lone_fright(opening(market))
+  (who, rumour) = lone_fright(opening(setup_for_market(market)))
   expect tab.has_text(
     css(".story"),
     "{who.title} took fright at {subject(rumour)}. {truth(rumour)}, though nobody in the square could have said so.",
@@ -56,7 +50,7 @@ test "following the hints on a market day has someone speak up, and gets a star"
   set_time_limit(3m)
   market = each(1, 500, 999)
   tab = step_outside(address: "/?market={market}")
-  var morning = opening(market)
+  var morning = opening(setup_for_market(market))
   while morning.turns_left() > 0 and advice_for(morning).person() is some(who) {
     tab.click("Ask the head cashier for a hint")
     expect tab.has_text(css(".counsel"), who.title)
@@ -75,7 +69,7 @@ test "following the hints on a market day has someone speak up, and gets a star"
 }
 
 test "whoever had the fright with no witness says so, and their card remembers it" {
-  (who, _) = lone_fright(opening(1))
+  (who, _) = lone_fright(opening(setup_for_market(1)))
   tab = step_outside(address: "/?market=1")
   approach(tab, who.title)
   expect tab.has_text(css("blockquote"), "Nobody else in this square was there to see it.")

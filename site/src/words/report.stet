@@ -32,7 +32,7 @@ pub fn verdict(morning: Morning) -> Text {
 
 pub fn story(morning: Morning) -> List<Text> {
   [
-    opening(morning),
+    delay(morning),
     frights(morning),
     copying(morning),
     "{clerks_part(morning)}{speaking_up(morning.square)} {verdict(morning)}",
@@ -43,7 +43,7 @@ fn holders_of(morning: Morning, scrap: Scrap) -> List<Who> {
   morning.square.present().filter(who => morning.scrap_of(who) == scrap)
 }
 
-fn opening(morning: Morning) -> Text {
+fn delay(morning: Morning) -> Text {
   highest = peak(morning.square)
   "The Number 9 bus was delayed today by geese. {names(holders_of(morning, :ticket))} waited for it "
     + "outside the savings bank, and by {clock_time(highest.minute)} there were "

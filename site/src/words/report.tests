@@ -1,14 +1,11 @@
 import ../rules/monday
-import ../rules/players { have_a_word }
+import ../rules/players { announce, have_a_word, opening, wait_until_noon }
 
 fn monday_with(visits: [Who], announces: Bool) -> Morning {
-  var morning = Morning(monday.setup())
-  morning.pass_time()
+  var morning = opening(monday.setup())
   for who in visits { have_a_word(edit morning, who) }
-  if announces { morning.announce() }
-  morning.pass_time()
-  morning.wait_until_noon()
-  morning.pass_time()
+  if announces { announce(edit morning) }
+  wait_until_noon(edit morning)
   morning
 }
 
@@ -40,8 +37,7 @@ test "the story counts those whom the announcement alarmed, who don't include a 
 test "the story gives the truth of a fright that had no witness" {
   var setup = monday.setup()
   setup.parts[:alfie].scrap = :hunch(:nothing)
-  var morning = Morning(setup)
-  morning.pass_time()
+  morning = opening(setup)
   expect story(morning)[1]
     == "Posy took fright at the suitcase. The suitcase held the manager's bowls, though nobody in the square could have said so."
 }
