@@ -27,6 +27,11 @@ fn described(setup: Setup) -> List<Text> {
   ["{setup.turns} turns, till {setup.till}"] + people
 }
 
+test "a day is the same whenever it's played, and differs from the next" {
+  expect setup_for(7) == setup_for(7)
+  expect setup_for(7) != setup_for(8)
+}
+
 // If this test or the next fails, then a change to the dealer, the weights, the hints or std's
 // generator has given an old address a new town.
 test "Tuesday is the town that it has always been" {

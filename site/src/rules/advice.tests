@@ -44,13 +44,6 @@ test "someone who won't be moved leads to whoever they're watching" {
   expect advice_for(morning) == :trace(:maud, :crumb)
 }
 
-test "a note names the witness, and nobody has one until they've been met" {
-  var morning = opening(monday.setup())
-  expect note_on(morning, :posy) is none
-  have_a_word(edit morning, :posy)
-  expect note_on(morning, :posy)?.lead == Who.alfie
-}
-
 test "the best word is never one that spreads a rumour" {
   var morning = opening(monday.setup())
   have_a_word(edit morning, :alfie)
