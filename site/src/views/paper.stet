@@ -3,8 +3,9 @@ import ../game
 import ../rules/days { last_weekday }
 import ../rules/hindsight { winning_calls }
 import ../words/calendar { day_name, morning_name }
+import ../words/lines { topic }
 import ../words/phrases { clock_time }
-import ../words/report { headline, story, subhead, what_they_know }
+import ../words/report { headline, story, subhead }
 import ../words/speech { parting_words }
 import ./inquiry { Inquiry }
 
@@ -55,9 +56,10 @@ view Lesson() {
     </p>
     <ol>
       for call in @calls key call.minute {
+        known = game.setup.parts[call.who].scrap.fact()
         <li>
           "{clock_time(call.minute)} " <b>{call.who.title}</b>
-          "{what_they_know(game.setup.parts[call.who].scrap)}: "
+          if known is some(fact) { ", who knows about {topic(fact)}: " } else { ": " }
           <i>"“{parting_words(call.deed)}”"</i>
         </li>
       }

@@ -1,7 +1,7 @@
 import test_tabs { BrowserTab, css }
 import ../helpers {
-  announce, bowls, bus, follow_lesson, hint, read_lesson, read_paper, spend_turn, step_outside,
-  talk, tally,
+  announce, bowls, bus, follow_lesson, hint, read_lesson, read_paper, speak_up, spend_turn,
+  step_outside, talk, tally,
 }
 
 with test_tabs
@@ -86,6 +86,20 @@ test "what would have done it is closed at first, and is the same however the mo
   tab.click("Skip ahead")
   read_paper(tab)
   expect not tab.is_visible(lesson[0])
+}
+
+test "what would have done it says who knows about the bus, and whom to ask to speak up" {
+  tab = step_outside(address: "/?market=7")
+  read_paper(tab)
+  expect read_lesson(tab) == [
+    "11.25 Posy, who knows about the sacks: “Good morning, then.”",
+    "11.30 Nurse Quill: “The sacks were full of potatoes.”",
+    "11.35 Mrs Tubb, who knows about the bus: “Good morning, then.”",
+    "11.40 Mrs Mistry: “{bus}”",
+    "11.45 Mrs Mistry: “{speak_up}”",
+    "11.50 Colonel Brace: “{bus}”",
+    "11.55 Miss Thrale: “{bus}”",
+  ]
 }
 
 test "doing what would have done it gets two stars, and that paper doesn't offer it" {

@@ -1,6 +1,6 @@
 // The script: each person's greeting, and each scrap of evidence in its owner's words.
 import ../rules/cast { Who }
-import ../rules/evidence { Hunch, Rumour }
+import ../rules/evidence { Fact, Hunch, Rumour }
 
 pub table greeting(who: Who) -> Str {
   :maud    => "Stand up straight, child."
@@ -71,6 +71,14 @@ pub table subject(rumour: Rumour) -> Str {
   :telegram     => "the telegram"
   :tape_measure => "the tape measure"
   :tears        => "the cashier's tears"
+}
+
+// As in "Alfie knows about the suitcase".
+pub fn topic(fact: Fact) -> Str {
+  match fact {
+    :late_bus => "the bus"
+    :explanation(rumour) => subject(rumour)
+  }
 }
 
 pub table truth(rumour: Rumour) -> Str {

@@ -1,7 +1,7 @@
 // Someone's grounds, set out as the two pans of a pair of scales.
 import ../rules/evidence { Scrap, Word }
 import ../rules/grounds { Grounds, Sighting }
-import ./lines { subject }
+import ./lines { subject, topic }
 
 pub data Reason { label: Text, weight: Int }
 
@@ -37,8 +37,7 @@ fn scrap_label(scrap: Scrap) -> Text {
 pub fn word_label(word: Word) -> Text {
   match word {
     :announcement => "The announcement"
-    :fact(:late_bus) => "Told of the bus"
-    :fact(:explanation(rumour)) => "Told of {subject(rumour)}"
+    :fact(fact) => "Told of {topic(fact)}"
   }
 }
 

@@ -4,9 +4,10 @@ import ../rules/evidence { Rumour, Scrap }
 import ../rules/influence { Influence }
 import ../rules/morning { Morning, Outcome }
 import ../rules/square { Square }
-import ../rules/summary { copiers, kept_out_by, largest_following, peak, swayed_by }
-import ./lines { subject, truth }
+import ../rules/summary { copiers, largest_following, peak }
+import ./lines { subject, topic, truth }
 import ./phrases { clock_time, listed, names }
+import ./speakers { sentences_on_speakers }
 
 pub table headline(outcome: Outcome) -> Str {
   :run  => "Run on the Savings Bank"
@@ -31,12 +32,7 @@ pub fn verdict(morning: Morning) -> Text {
 }
 
 pub fn story(morning: Morning) -> List<Text> {
-  [
-    delay(morning),
-    frights(morning),
-    copying(morning),
-    "{clerks_part(morning)}{speaking_up(morning.square)} {verdict(morning)}",
-  ]
+  [delay(morning), frights(morning), copying(morning), ending(morning)]
 }
 
 fn holders_of(morning: Morning, scrap: Scrap) -> List<Who> {
@@ -75,6 +71,13 @@ fn copying(morning: Morning) -> Text {
   "{said} Nobody was more copied than {following.leader.title}, who drew in {names(following.followers)}."
 }
 
+fn ending(morning: Morning) -> Text {
+  var sentences: List<Text> = [clerks_part(morning)]
+  sentences.append(sentences_on_speakers(morning.square))
+  sentences.push(verdict(morning))
+  sentences.join(" ")
+}
+
 fn clerks_part(morning: Morning) -> Text {
   talks = if morning.met.is_empty() {
     "asked nobody anything"
@@ -89,35 +92,6 @@ fn clerks_part(morning: Morning) -> Text {
     + "{hearers.size} hearers wonder why it needed saying."
 }
 
-// It has a sentence for each speaker, with a space before it.
-fn speaking_up(square: Square) -> Text {
-  Set.of(square.speeches.map(speech => speech.who))
-    .keys()
-    .map(speaker => {
-      swayed = swayed_by(square, speaker)
-      kept_out = kept_out_by(square, speaker)
-      effect = if not swayed.is_empty() {
-        "which helped to move {names(swayed)}"
-      } else if not kept_out.is_empty() {
-        "which kept {names(kept_out)} out of the queue"
-      } else {
-        "but it moved nobody"
-      }
-
-      " {speaker.title} spoke up for the bank, {effect}."
-    })
-    .join("")
-}
-
-// Why someone is worth calling on, if they have something to tell.
-pub fn what_they_know(scrap: Scrap) -> Text {
-  match scrap.fact() {
-    some(:late_bus) => ", who knows about the bus"
-    some(:explanation(rumour)) => ", who knows about {subject(rumour)}"
-    none => ""
-  }
-}
-
 // The diagram's arrows into one move, in words.
 pub fn because(square: Square, links: [Influence], move: Int) -> Text {
   record = square.record
@@ -125,8 +99,7 @@ pub fn because(square: Square, links: [Influence], move: Int) -> Text {
     :move(seen) => "{record[seen].who().title}"
     :speech(at) => "{square.speeches[at].who.title} speaking up"
     :word(:announcement) => "the announcement"
-    :word(:fact(:late_bus)) => "your word about the bus"
-    :word(:fact(:explanation(rumour))) => "your word about {subject(rumour)}"
+    :word(:fact(fact)) => "your word about {topic(fact)}"
   })
 
   if not causes.is_empty() { return "because of {listed(causes)}" }
