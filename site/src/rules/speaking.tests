@@ -1,8 +1,7 @@
-// Speaking up, on mornings whose answers the owner has given.
-import ../words/report { headline, story }
+// What speaking up does, on mornings whose answers the owner has given. What the paper says of it
+// is in words/speakers.tests.
 import ./cast { Who }
-import ./days { Address, Day, setup_for }
-import ./evidence { Fact }
+import ./days { Address, setup_for }
 import ./grounds { Sighting, Step }
 import ./influence { influences }
 import ./morning { Morning }
@@ -55,8 +54,6 @@ test "on Tuesday the aunt's leaving doesn't move the Canon, but her speaking up 
   expect causes_of(morning, :plum) == ["maud speaking at 45"]
   expect moves(morning, :left, 40).has((42, :okafor))
   expect causes_of(morning, :okafor) == ["maud leaving"]
-  expect story(morning)[3]
-    .contains("Aunt Maud spoke up for the bank, which helped to move Canon Plum.")
 }
 
 test "on Thursday the Colonel's speaking up spreads in waves, and the rest keep their order" {
@@ -88,7 +85,6 @@ test "speaking up ends when the speaker joins the queue" {
   wait_until_noon(edit morning)
   expect morning.square.queue.people == [:tom, :tubb, :dobbs, :thrale, :wren]
   expect not arrows(morning).any(arrow => arrow.0.contains("speaking"))
-  expect story(morning)[3].contains("Miss Thrale spoke up for the bank, but it moved nobody.")
 }
 
 test "a speaker whom nobody can see costs a turn, and makes nobody think again" {
@@ -107,7 +103,7 @@ test "someone who is speaking up already, or is in the queue, can't be asked" {
   expect morning.talking_to == who and morning.deeds == [:ask_to_speak_up(:alfie)]
 }
 
-test "a speaker who never queued gets an arrow, and the story names every speaker" {
+test "a speaker who never queued gets an arrow" {
   var setup = setup_for(1)
   setup.parts[:tubb].can_see = [:posy, :alfie]
   setup.parts[:quill] = Part { scrap: :hunch(:nothing) }
@@ -115,63 +111,6 @@ test "a speaker who never queued gets an arrow, and the story names every speake
   for who in [Who.quill, :alfie] { enlist(edit morning, who) }
   wait_until_noon(edit morning)
   expect causes_of(morning, :tubb) == ["alfie speaking at 40"]
-  expect story(morning)[3].starts_with(
-    "The junior clerk had a word with Nurse Quill and Alfie. Nurse Quill spoke up for the bank, but it moved nobody. Alfie spoke up for the bank, which helped to move Mrs Tubb. When"
-  )
-}
-
-test "the Canon is thanked for keeping the Colonel out, and no arrow comes of it" {
-  var morning = opening(setup_for(379))
-  talk(edit morning, :posy)
-  for who in [Who.maud, :okafor] { talk(edit morning, who, told: :late_bus) }
-  enlist(edit morning, :plum)
-  announce(edit morning)
-  expect not morning.square.queue.has(:brace) and morning.square.grounds_of(:brace).balance() == -1
-
-  for who in [Who.dobbs, :thrale] { talk(edit morning, who, told: :late_bus) }
-  expect morning.is_over() and headline(morning.outcome()) == "Savings Bank Stands Firm"
-  expect story(morning)[3]
-    .contains("Canon Plum spoke up for the bank, which kept Colonel Brace out of the queue.")
-  expect not arrows(morning).any(arrow => arrow.0.contains("speaking"))
-}
-
-test "a speaker keeps out only those who would have joined" {
-  (announces, effect) = each(
-    (true, "which kept Miss Thrale, Mr Gudgeon and Mrs Tubb out of the queue"),
-    (false, "but it moved nobody"),
-  )
-  var morning = opening(setup_for(229))
-  talk(edit morning, :posy)
-  talk(edit morning, :maud, told: :late_bus)
-  enlist(edit morning, :plum)
-  if announces { announce(edit morning) }
-  wait_until_noon(edit morning)
-  expect story(morning)[3].contains("Canon Plum spoke up for the bank, {effect}.")
-}
-
-test "someone who joins in the end wasn't kept out" {
-  (tells_lomax, effect) =
-    each((false, "which kept Mr Lomax out of the queue"), (true, "but it moved nobody"))
-  var morning = opening(setup_for(40))
-  talk(edit morning, :tom)
-  for who in [Who.maud, :plum, :lark] { talk(edit morning, who, told: :late_bus) }
-  enlist(edit morning, :quill)
-  announce(edit morning)
-  if tells_lomax { talk(edit morning, :lomax, told: :explanation(:telegram)) }
-  wait_until_noon(edit morning)
-  expect moves(morning, :joined, 55).has((56, :lomax)) == tells_lomax
-  expect story(morning)[3].contains("Nurse Quill spoke up for the bank, {effect}.")
-}
-
-test "a speaker who helped to move someone is still thanked for just that" {
-  var morning = opening(setup_for(2))
-  talk(edit morning, :tom)
-  talk(edit morning, :maud, told: :late_bus)
-  enlist(edit morning, :maud)
-  announce(edit morning)
-  wait_until_noon(edit morning)
-  expect story(morning)[3]
-    .contains("Aunt Maud spoke up for the bank, which helped to move Canon Plum.")
 }
 
 // Goes by the clerk's deeds and the clock, as the handbook tells it, and not by the speeches.

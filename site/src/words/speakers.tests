@@ -1,13 +1,93 @@
-// What the paper says of each speaker, against a plain account of the morning.
+// What the paper says of each speaker, on examples and then against a plain account of the morning.
 import random { Rng }
-import ../rules/cast { Who }
-import ../rules/days { Address }
+import ../rules/days { Address, setup_for }
 import ../rules/evidence { Hunch }
+import ../rules/influence { influences }
 import ../rules/morning { Morning, Setup }
+import ../rules/players { announce, enlist, opening, talk, wait_until_noon }
 import ../rules/plays { Turn, played_until_noon, take_turn }
 import ../rules/square { Part }
-import ./phrases { names }
-import ./report { story }
+import ./report { headline, story }
+
+test "a speaker who helped to move someone is thanked for just that, even after the announcement" {
+  var morning = opening(setup_for(2))
+  talk(edit morning, :tom)
+  talk(edit morning, :maud, told: :late_bus)
+  enlist(edit morning, :maud)
+  if each(false, true) { announce(edit morning) }
+  wait_until_noon(edit morning)
+  expect story(morning)[3]
+    .contains("Aunt Maud spoke up for the bank, which helped to move Canon Plum.")
+}
+
+test "a speaker who joins the queue after all can be said to have moved nobody" {
+  var morning = opening(setup_for(2))
+  talk(edit morning, :tom)
+  talk(edit morning, :thrale, told: :late_bus)
+  enlist(edit morning, :thrale)
+  announce(edit morning)
+  wait_until_noon(edit morning)
+  expect story(morning)[3].contains("Miss Thrale spoke up for the bank, but it moved nobody.")
+}
+
+test "the story names every speaker, in the order in which they spoke up" {
+  var setup = setup_for(1)
+  setup.parts[:tubb].can_see = [:posy, :alfie]
+  setup.parts[:quill] = Part { scrap: :hunch(:nothing) }
+  var morning = opening(setup)
+  for who in [Who.quill, :alfie] { enlist(edit morning, who) }
+  wait_until_noon(edit morning)
+  expect story(morning)[3].starts_with(
+    "The junior clerk had a word with Nurse Quill and Alfie. Nurse Quill spoke up for the bank, but it moved nobody. Alfie spoke up for the bank, which helped to move Mrs Tubb. When"
+  )
+}
+
+test "the Canon is thanked for keeping the Colonel out, and no arrow comes of it" {
+  var morning = opening(setup_for(379))
+  talk(edit morning, :posy)
+  for who in [Who.maud, :okafor] { talk(edit morning, who, told: :late_bus) }
+  enlist(edit morning, :plum)
+  announce(edit morning)
+  expect not morning.square.queue.has(:brace) and morning.square.grounds_of(:brace).balance() == -1
+
+  for who in [Who.dobbs, :thrale] { talk(edit morning, who, told: :late_bus) }
+  expect morning.is_over() and headline(morning.outcome()) == "Savings Bank Stands Firm"
+  expect story(morning)[3]
+    .contains("Canon Plum spoke up for the bank, which kept Colonel Brace out of the queue.")
+  expect not influences(morning.square, :left).any(arrow => arrow.cause is :speech(_))
+}
+
+test "a speaker keeps out only those who would have joined" {
+  (announces, effect) = each(
+    (true, "which kept Miss Thrale, Mr Gudgeon and Mrs Tubb out of the queue"),
+    (false, "but it moved nobody"),
+  )
+  var morning = opening(setup_for(229))
+  talk(edit morning, :posy)
+  talk(edit morning, :maud, told: :late_bus)
+  enlist(edit morning, :plum)
+  if announces { announce(edit morning) }
+  wait_until_noon(edit morning)
+  expect story(morning)[3].contains("Canon Plum spoke up for the bank, {effect}.")
+}
+
+test "someone who joins in the end wasn't kept out" {
+  (tells_lomax, effect) =
+    each((false, "which kept Mr Lomax out of the queue"), (true, "but it moved nobody"))
+  var morning = opening(setup_for(40))
+  talk(edit morning, :tom)
+  for who in [Who.maud, :plum, :lark] { talk(edit morning, who, told: :late_bus) }
+  enlist(edit morning, :quill)
+  announce(edit morning)
+  if tells_lomax { talk(edit morning, :lomax, told: :explanation(:telegram)) }
+  wait_until_noon(edit morning)
+  has_joined = morning.square.record.any(decision => {
+    decision.who() == :lomax and decision.step == :joined and decision.seen_at() == 56
+  })
+
+  expect has_joined == tells_lomax
+  expect story(morning)[3].contains("Nurse Quill spoke up for the bank, {effect}.")
+}
 
 // Goes by the clerk's deeds, the clock and who can see whom, and not by the speeches or sightings.
 fn effect_of(morning: Morning, speaker: Who) -> Text {
