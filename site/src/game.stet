@@ -1,11 +1,12 @@
 // The morning that's being played, and the clock that drives it.
-import router
+import ./navigation
 import ./progress
 import ./rules/cast { Who }
-import ./rules/days { Address, Day, Market, last_day, last_market, last_weekday, setup_at }
+import ./rules/days { setup_at }
 import ./rules/evidence { Fact }
 import ./rules/morning { Morning }
 import ./sound
+import ./top_of_page { forget_old_place, scroll_to_top }
 import ./words/speech
 
 // A minute in which someone joins or leaves lasts long enough to watch.
@@ -15,10 +16,7 @@ const quiet_minute = 130ms
 // How long a press may still be on its way to a button that has gone.
 const reaction_time = 500ms
 
-// The address says which day it is, so that a morning can be sent to a friend.
-pub live address: Address = address_in(router.query("day"), router.query("market")) else :day(1)
-
-pub live setup = setup_at(@address)
+pub live setup = setup_at(navigation.address)
 
 pub var morning = Morning(@setup)
 
@@ -42,34 +40,19 @@ pub live can_spend_turn = @morning.is_clerk_free() and not let_late_press_pass.r
 // Whether a double click on Never mind may still have its second half to come.
 pub live has_just_backed_out = let_double_click_pass.running
 
-// An address that has a day goes by it, even if it's a bad one.
-fn address_in(day: Text?, market: Text?) -> Address? {
-  if day is some(number) { return Address.day(try Day.of(try number.to_int())) }
-  Address.market(try Market.of(try (try market).to_int()))
-}
-
 task follow_address {
-  restart on @address
+  restart on navigation.address
 
   start_again()
   await next_draw()
   forget_old_place()
 }
 
-// After Back, Forward or a reload, the router keeps scrolling to where the address was left,
-// whatever Window.scroll does. A push ends that, and goes to the top, unless there's a fragment.
-// It adds no step to the history if it's to the address that's showing, hence the replace.
-fn forget_old_place() {
-  here = Href.on_this_site(router.url.cut('#').0) else router.with_current_query("?")
-  router.replace(here)
-  router.push(here)
-}
-
 task strike_noon {
   run while @morning.is_over()
 
   sound.chime_noon()
-  if @address is :day(day) { progress.record(day, @morning.outcome()) }
+  if navigation.address is :day(day) { progress.record(day, @morning.outcome()) }
 }
 
 task run_clock {
@@ -167,28 +150,5 @@ pub fn start_again() {
   @is_reading_paper = false
 
   // The queue starts to form at once, and has to be watched.
-  Window.scroll("html", 0, 0)
-}
-
-pub fn go_to_any_morning() {
-  router.push("?day={last_weekday + 1 + Random.below(last_day - last_weekday)}")
-}
-
-// It's never the one that's showing, since to go to the same address would do nothing.
-pub fn go_to_any_market() {
-  market = if @address is :market(showing) {
-    (showing + Random.below(last_market - 1)) % last_market + 1
-  } else {
-    1 + Random.below(last_market)
-  }
-
-  router.push("?market={market}")
-}
-
-pub fn go_to_next_morning() {
-  match @address {
-    :day(day) if day < last_weekday => router.push("?day={day + 1}")
-    :day(_) => go_to_any_morning()
-    :market(_) => go_to_any_market()
-  }
+  scroll_to_top()
 }

@@ -1,8 +1,10 @@
 // The panel beside the square, where the clerk decides what to do.
 import icons { Icon }
 import ../game
+import ../navigation
 import ../rules/advice { advice_for }
 import ../rules/morning { minutes_a_turn }
+import ../top_of_page { scroll_to_top }
 import ../words/calendar { morning_heading }
 import ../words/guidance { advice_line, news }
 import ../words/report { verdict }
@@ -37,7 +39,7 @@ view Briefing() {
   live till = game.morning.till
 
   <section class="notes">
-    <h2>{morning_heading(game.address)}</h2>
+    <h2>{morning_heading(navigation.address)}</h2>
     <p>"The bus stop is outside the savings bank, and people are drawing conclusions."</p>
     <p>
       "You are the junior clerk. The doors open at noon, and the till can pay "
@@ -68,7 +70,7 @@ view Noon() {
       on.click={
         game.read_paper()
         Window.focus("paper")
-        Window.scroll("html", 0, 0)
+        scroll_to_top()
       }
     >
       <Icon name={icons.newspaper}/>"Read the evening paper"
@@ -96,7 +98,7 @@ view Counsel(edit hinted_turn: Int?) {
   live turn: Int = game.morning.deeds.size
   live advice = advice_for(game.morning)
 
-  if game.address == :day(1) or @hinted_turn == @turn {
+  if navigation.address == :day(1) or @hinted_turn == @turn {
     <p class="counsel"><b>"The head cashier whispers: "</b>{advice_line(@advice)}</p>
   } else {
     <button class="link" on.click={@hinted_turn = @turn}>"Ask the head cashier for a hint"</button>

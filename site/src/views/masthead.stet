@@ -1,6 +1,6 @@
 // The title, and the days of the week.
 import icons { Icon }
-import ../game
+import ../navigation
 import ../progress
 import ../rules/days { Day, last_weekday }
 import ../rules/morning { Outcome }
@@ -11,8 +11,13 @@ import ./handbook { Handbook }
 
 pub view Masthead() {
   var is_handbook_open = false
-  live number = if game.address is :day(day) and day > last_weekday { some(day) } else { none }
-  live is_market_day = game.address is :market(_)
+  live number = if navigation.address is :day(day) and day > last_weekday {
+    some(day)
+  } else {
+    none
+  }
+
+  live is_market_day = navigation.address is :market(_)
 
   <header>
     <h1>"What Is Everyone Waiting For"</h1>
@@ -21,7 +26,7 @@ pub view Masthead() {
       <button
         class="plain"
         aria-current={if @number is not none { "page" }}
-        on.click={game.go_to_any_morning()}
+        on.click={navigation.go_to_any_morning()}
       >
         <Icon name={icons.dices}/>
         if @number is some(number) { "No. {number}" } else { "Any morning" }
@@ -29,10 +34,10 @@ pub view Masthead() {
       <button
         class="plain"
         aria-current={if @is_market_day { "page" }}
-        on.click={game.go_to_any_market()}
+        on.click={navigation.go_to_any_market()}
       >
         <Icon name={icons.store}/>
-        if @is_market_day { {morning_name(game.address)} } else { "Market day" }
+        if @is_market_day { {morning_name(navigation.address)} } else { "Market day" }
       </button>
       <button class="plain" on.click={@is_handbook_open = true}>
         <Icon name={icons.book_open}/>"Rules"
@@ -58,7 +63,7 @@ view Weekday(day: Day) {
     href="?day={day}"
     aria-label={day_name(day)}
     aria-description={@best.map(outcome => "Best so far: {headline(outcome)}")}
-    aria-current={if game.address == :day(day) { "page" }}
+    aria-current={if navigation.address == :day(day) { "page" }}
   >
     "{day_name(day).first_bytes(3)} " <small>{stars(@best)}</small>
   </a>

@@ -1,5 +1,6 @@
 // The evening paper.
 import ../game
+import ../navigation
 import ../rules/days { last_weekday }
 import ../rules/hindsight { winning_calls }
 import ../words/calendar { day_name, morning_name }
@@ -16,7 +17,9 @@ pub view Paper() {
     <header>
       <p class="title">"The Dithering Evening Echo"</p>
       <p class="dateline">
-        <span>{morning_name(game.address)}</span><span>"Late edition"</span><span>"One penny"</span>
+        <span>{morning_name(navigation.address)}</span>
+        <span>"Late edition"</span>
+        <span>"One penny"</span>
       </p>
     </header>
     <hgroup>
@@ -35,8 +38,8 @@ pub view Paper() {
       <button class.primary={@outcome == :run} on.click={game.start_again()}>
         "Try this morning again"
       </button>
-      <button class.primary={@outcome != :run} on.click={game.go_to_next_morning()}>
-        if game.address is :day(day) and day < last_weekday {
+      <button class.primary={@outcome != :run} on.click={navigation.go_to_next_morning()}>
+        if navigation.address is :day(day) and day < last_weekday {
           "On to {day_name(day + 1)}"
         } else {
           "Another morning"
