@@ -1,4 +1,5 @@
 import ./game
+import ./stray_presses { keep_focus }
 import ./views/desk { Desk }
 import ./views/masthead { Masthead }
 import ./views/paper { Paper }
@@ -12,11 +13,6 @@ view Page() {
     if event.repeat or not game.morning.can_back_out() { return }
     game.back_out()
     Window.focus("card")
-  }
-
-  // Stet drops the second half of a double click on Never mind, but it would still take the focus.
-  fn keep_focus(event: PointerEvent) {
-    if event.click_count > 1 and game.has_just_backed_out { event.prevent_default() }
   }
 
   <div class="page light" on.keydown.escape={back_out(event)} on.mousedown={keep_focus(event)}>

@@ -58,6 +58,21 @@ test "a late press on Skip ahead spends nothing, whatever the desk shows and whe
   expect tally(tab)[1] == turns and tab.count(css(".replies")) == 0
 }
 
+test "the turns are held for just half a second after the clock stops, even if the day is changed" {
+  tab = step_outside()
+  tab.click("Wait 5 minutes")
+  while tally(tab)[0] != "11.40" { wait(50ms) }
+  wait(300ms)
+  expect tab.is_disabled(announce)
+  if each(false, true) {
+    tab.click("Tuesday")
+    tab.click("Skip ahead")
+  }
+
+  wait(300ms)
+  expect tab.is_enabled(announce)
+}
+
 test "a double click spends no more than a single one" {
   tab = open_page()
   tab.double_click("Skip ahead")

@@ -8,6 +8,7 @@ import ../picture/pen { fitted_pen, placed }
 import ../picture/point { point }
 import ../rules/cast { Who }
 import ../rules/notebook { Note, note_on }
+import ../stray_presses { unless_double_click }
 import ../words/phrases { names }
 import ../words/roles { known_role }
 import ../words/speech { fact_line, farewell, request, scrap_line, testimony }
@@ -96,10 +97,10 @@ view Notes(note: Note, is_talking: Bool) {
 
 view Replies(who: Who) {
   fn say(event: PointerEvent, end_conversation: fn()) {
-    // These buttons appear under the pointer, so a double click on "Have a word" would press one.
-    if event.click_count > 1 { return }
-    end_conversation()
-    Window.focus("card")
+    unless_double_click(event, () => {
+      end_conversation()
+      Window.focus("card")
+    })
   }
 
   <div class="replies" role="group" aria-label="What you say">

@@ -1,5 +1,6 @@
 // The panel beside the square, where the clerk decides what to do.
 import icons { Icon }
+import ../clock
 import ../game
 import ../navigation
 import ../rules/advice { advice_for }
@@ -110,7 +111,7 @@ view Footer(edit hinted_turn: Int?) {
 
   <footer>
     if game.morning.is_clock_running() {
-      <button class="link" on.click={game.skip_ahead()}>"Skip ahead"</button>
+      <button class="link" on.click={clock.skip_ahead()}>"Skip ahead"</button>
     } else {
       <Counsel hinted_turn={edit @hinted_turn}/>
     }
