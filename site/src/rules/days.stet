@@ -32,6 +32,8 @@ table recipe_for(day: Day) -> Recipe {
   else => Recipe { people: 20, rumours: 3, turns: 7, till: 3 }
 }
 
+fn market_recipe(rumours: Int) -> Recipe { Recipe { people: 20, rumours, turns: 7, till: 3 } }
+
 // A day's number is its seed, so everyone who plays it meets the same town.
 pub fn setup_for(day: Day) -> Setup {
   if day == 1 { return monday.setup() }
@@ -54,7 +56,8 @@ pub fn setup_for_market(market: Market) -> Setup {
   }
 
   loop {
-    setup = deal_market(neighbour, edit rng)
+    recipe = market_recipe(rumours: rng.between(2, 3))
+    setup = deal_market(recipe, neighbour, edit rng)
     if is_good_market(setup) and is_good_puzzle(setup) { return setup }
   }
 }
