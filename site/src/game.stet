@@ -6,7 +6,7 @@ import ./rules/evidence { Fact }
 import ./rules/morning { Morning }
 import ./stray_presses
 import ./top_of_page { forget_old_place, scroll_to_top }
-import ./words/speech
+import ./words/dialogue
 
 pub live setup = setup_at(navigation.address)
 
@@ -74,12 +74,12 @@ fn spend_turn(act: fn()) {
 pub fn take_leave(told: Fact?) {
   who = @morning.talking_to else return
   spend_turn(() => @morning.take_leave(told))
-  @reply = speech.reply(@morning.square.grounds_of(who), told, @morning.square.queue.has(who))
+  @reply = dialogue.reply(@morning.square.grounds_of(who), told, @morning.square.queue.has(who))
 }
 
 pub fn ask_to_speak_up() {
   spend_turn(() => @morning.ask_to_speak_up())
-  @reply = speech.agreement
+  @reply = dialogue.agreement
 }
 
 pub fn back_out() {

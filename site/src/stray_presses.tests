@@ -28,13 +28,13 @@ test "on a phone, a late press on Skip ahead doesn't make the announcement" {
   expect tally(tab)[..2] == ["11.35", "5"] and tab.is_enabled(announce)
 }
 
-type Showing = briefing | findings | card
+type Showing = briefing | known_facts | card
 
 fn start_the_clock(tab: BrowserTab, showing: Showing) {
   if showing != :briefing { tab.click("Skip ahead") }
   match showing {
     :briefing => {}
-    :findings => tab.click("Wait 5 minutes")
+    :known_facts => tab.click("Wait 5 minutes")
 
     // On day 46, the scales on this card lose a line in the last minute of the turn.
     :card => {

@@ -1,7 +1,7 @@
 // Draws one person, standing on the origin, or just their head.
 import browser
+import ./foreground { draw_shadow }
 import ./looks { Look }
-import ./market { draw_shadow }
 import ./pen { Pen, box, cream, disc, gold, ink, line, oval, placed, red, shape }
 import ./point { Point, point }
 

@@ -6,9 +6,9 @@ import ../words/roles { known_role }
 import ./bus { boards_at, draw_arrival }
 import ./crowd { Crowd, Walker }
 import ./figure { draw_figure }
+import ./foreground { Prop, draw_cobbles, draw_pigeons, draw_prop }
 import ./glances { Glances, draw_field_of_view }
 import ./looks { Look, look_of }
-import ./market { Prop, draw_cobbles, draw_pigeons, draw_prop }
 import ./pen { Pen, box, cream, gold, green, lettering, oval, placed, shape, width_of }
 import ./point { point }
 import ./street { draw_street }

@@ -47,14 +47,17 @@ spec fn is_what_they_tell(note: Note, morning: Morning, who: Who) -> Bool {
     scrap == :ticket and parts.get(other)?.scrap == Scrap.ticket
   }
 
-  has_nothing_else = note == Note {
+  // This is true of any Note as it's declared today, and guards against a new field. One that was
+  // given a default and then filled in could carry a secret to the hints, and the proof would fail
+  // here until this function said what it may hold.
+  has_no_other_field = note == Note {
     grounds: note.grounds,
     can_see: note.can_see,
     lead: note.lead,
     companions: note.companions,
   }
 
-  is_their_own and is_their_witness and are_their_companions and has_nothing_else
+  is_their_own and is_their_witness and are_their_companions and has_no_other_field
 }
 
 pub fn notes(morning: Morning) -> List<Note> {

@@ -12,7 +12,7 @@ import ../rules/grounds { Step }
 import ../rules/influence { Cause }
 import ../rules/morning { Morning }
 import ../rules/players { enlist, opening, wait_until_noon }
-import ../words/speech { fact_line }
+import ../words/dialogue { fact_line }
 
 with test_tabs
 

@@ -9,9 +9,9 @@ import ../picture/point { point }
 import ../rules/cast { Who }
 import ../rules/notebook { Note, note_on }
 import ../stray_presses { unless_double_click }
+import ../words/dialogue { fact_line, farewell, request, scrap_line, testimony }
 import ../words/phrases { names }
 import ../words/roles { known_role }
-import ../words/speech { fact_line, farewell, request, scrap_line, testimony }
 import ./scales { Scales }
 
 pub view Card(who: Who) {

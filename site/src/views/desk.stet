@@ -7,9 +7,9 @@ import ../rules/advice { advice_for }
 import ../rules/morning { minutes_a_turn }
 import ../top_of_page { scroll_to_top }
 import ../words/calendar { morning_heading }
+import ../words/dialogue { fact_line }
 import ../words/guidance { advice_line, news }
 import ../words/report { verdict }
-import ../words/speech { fact_line }
 import ./card { Card }
 
 pub view Desk() {
@@ -23,7 +23,7 @@ pub view Desk() {
     } else if game.morning.deeds.is_empty() {
       <Briefing/>
     } else if not game.morning.is_over() {
-      <Findings/>
+      <KnownFacts/>
     }
     <p class="news" role="status">
       if game.acted_at is some(minute) and game.morning.talking_to is none {
@@ -79,7 +79,7 @@ view Noon() {
   </section>
 }
 
-view Findings() {
+view KnownFacts() {
   live facts = game.morning.facts()
 
   <section class="notes">

@@ -9,9 +9,9 @@ import ../picture/pen { fitted_pen }
 import ../picture/point { point }
 import ../rules/grounds { Step }
 import ../rules/record { Decision }
+import ../words/dialogue { scrap_line }
 import ../words/phrases { clock_time }
 import ../words/report { because }
-import ../words/speech { scrap_line }
 import ./scales { Scales }
 
 // The canvas has this many times the pixels that it needs, so that it stays sharp when zoomed.

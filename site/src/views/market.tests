@@ -9,8 +9,8 @@ import ../rules/days { Market, setup_for_market }
 import ../rules/evidence { Rumour }
 import ../rules/morning { Morning }
 import ../rules/players { follow_advice, opening }
+import ../words/dialogue { fact_line }
 import ../words/lines { subject, truth }
-import ../words/speech { fact_line }
 
 with test_tabs
 

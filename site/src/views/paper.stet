@@ -4,10 +4,10 @@ import ../navigation
 import ../rules/days { last_weekday }
 import ../rules/hindsight { winning_calls }
 import ../words/calendar { day_name, morning_name }
+import ../words/dialogue { parting_words }
 import ../words/lines { topic }
 import ../words/phrases { clock_time }
 import ../words/report { headline, story, subhead }
-import ../words/speech { parting_words }
 import ./inquiry { Inquiry }
 
 pub view Paper() {

@@ -1,4 +1,4 @@
-// The three numbers that the morning turns on.
+// The time, the turns left, how many want their money, and how many the till can pay.
 import ../game
 import ../words/phrases { clock_time }
 

@@ -1,4 +1,5 @@
-// What people say to the clerk, which is always made from their real grounds.
+// What the clerk and the townspeople say to each other. Their side of it is always made from their
+// real grounds.
 import ../rules/cast { Who }
 import ../rules/evidence { Fact, Scrap }
 import ../rules/grounds { Grounds }

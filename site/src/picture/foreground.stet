@@ -1,4 +1,5 @@
-// The near side of the square, where people stand when they aren't queuing.
+// The near side of the square, with the cobbles and stalls among which people stand when they
+// aren't queuing.
 import browser
 import ./pen { Pen, box, cream, disc, gold, green, ink, line, oval, placed, red, shape }
 import ./point { point }
