@@ -9,7 +9,7 @@
 /* This leaves the zoom buttons a strip of their own. They grow with the browser's font size. */
 [role="presentation"] { padding-bottom: 2.75rem; }
 
-.findings {
+.moves-panel {
   display: grid;
   grid-template-columns: minmax(0, 1fr) 290px;
   align-items: start;
@@ -53,9 +53,9 @@ li button[aria-pressed="true"] { background: var(--gold); }
 .aside { font-style: italic; text-align: center; }
 .mind { display: grid; gap: 4px; font-size: 0.9rem; }
 
-/* inquiry.stet goes by this width too. */
+/* window_width.stet goes by this width too. */
 @media (max-width: 860px) {
-  .findings { grid-template-columns: minmax(0, 1fr); }
+  .moves-panel { grid-template-columns: minmax(0, 1fr); }
   .mind, .mind-to-come { position: static; scroll-margin-top: 1px; grid-area: 2 / 1; }
 
   /* Scales that open in the list would push its lines from one column to the other. */

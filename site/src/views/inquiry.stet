@@ -13,12 +13,10 @@ import ../words/dialogue { scrap_line }
 import ../words/phrases { clock_time }
 import ../words/report { because }
 import ./scales { Scales }
+import ./window_width
 
 // The canvas has this many times the pixels that it needs, so that it stays sharp when zoomed.
 const sharpness = 2.0
-
-// In such a window, inquiry.css has no column for the scales.
-const narrow_window = "(max-width: 860px)"
 
 pub view Inquiry() {
   var step = Step.joined
@@ -33,34 +31,22 @@ pub view Inquiry() {
     >
       view label(tab) { "Who {tab.name} because of whom" }
     </tabs.Tabs>
-    <tabs.Panel id="diagrams"><Findings key={@step} step={@step}/></tabs.Panel>
+    <tabs.Panel id="diagrams"><MovesPanel key={@step} step={@step}/></tabs.Panel>
   </section>
 }
 
-view Findings(step: Step) {
+// Holds the move that has been picked, in the diagram or in the list.
+view MovesPanel(step: Step) {
   var chosen: Int? = none
   var is_chosen_from_list = false
-  var is_narrow = Window.matches_media(narrow_window)
-  live record = game.morning.square.record
   live chart = Chart(game.morning.square, step)
-  live links = @chart.arrows.map(arrow => arrow.influence)
 
   // With no room beside them, the scales go under whatever was picked, the diagram or a line.
-  live are_scales_in_list = @is_narrow and @is_chosen_from_list
+  live are_scales_in_list = window_width.is_narrow and @is_chosen_from_list
 
-  task follow_width {
-    loop {
-      await Window.wait_for(["resize"])
-      @is_narrow = Window.matches_media(narrow_window)
-    }
-  }
-
-  fn pick_line(move: Int) {
-    @chosen = if @chosen == move { none } else { move }
-    @is_chosen_from_list = true
-
-    // Each scrolls no further than it must, so where they can't all fit, the later ones win.
-    for id in ["move-{move}", "mind", "mind-heading"] { Window.scroll_into_view(id) }
+  fn pick(move: Int?, is_from_list: Bool) {
+    @chosen = move
+    @is_chosen_from_list = is_from_list
   }
 
   if @chart.nodes.is_empty() {
@@ -68,40 +54,21 @@ view Findings(step: Step) {
     return
   }
 
-  <div class="findings">
+  <div class="moves-panel">
     <Diagram
       chart={@chart}
       step={step}
       chosen={@chosen}
-      on.pick={
-        @chosen = value
-        @is_chosen_from_list = false
-      }
+      on.pick={pick(value, is_from_list: false)}
     />
-    <ol id="moves">
-      for move, decision in @record key move {
-        if decision.step != step { continue }
-        <li>
-          <button
-            id="move-{move}"
-            class="plain"
-            aria-pressed={@chosen == move}
-            on.click={pick_line(move)}
-          >
-            "{clock_time(decision.seen_at())} " <b>{decision.who().title}</b>
-            " {because(game.morning.square, @links, move)}"
-          </button>
-          if @chosen == move and @are_scales_in_list { <Mind decision={decision}/> }
-        </li>
-      }
-    </ol>
-    if @chosen is some(move) and not @are_scales_in_list {
-      <Mind decision={@record[move]}/>
-    } else {
-      <p class="aside mind-to-come">
-        "Each arrow is something that was on the scales when the decision was made. The thicker it is, the more it weighed. Pick anyone to see their scales."
-      </p>
-    }
+    <MoveList
+      chart={@chart}
+      step={step}
+      chosen={@chosen}
+      shows_scales={@are_scales_in_list}
+      on.pick={pick(value, is_from_list: true)}
+    />
+    <ScalesColumn move={if @are_scales_in_list { none } else { @chosen }}/>
   </div>
 }
 
@@ -132,6 +99,47 @@ view Diagram(chart: Chart, step: Step, chosen: Int?, on.pick: Int?) {
       ></canvas>
     </div>
   </Zoomable>
+}
+
+// A line for each move. Picking the chosen one again picks nothing.
+view MoveList(chart: Chart, step: Step, chosen: Int?, shows_scales: Bool, on.pick: Int?) {
+  live links = chart.arrows.map(arrow => arrow.influence)
+
+  fn pick_line(move: Int) {
+    on.pick(if chosen == move { none } else { move })
+
+    // Each scrolls no further than it must, so where they can't all fit, the later ones win.
+    for id in ["move-{move}", "mind", "mind-heading"] { Window.scroll_into_view(id) }
+  }
+
+  <ol id="moves">
+    for move, decision in game.morning.square.record key move {
+      if decision.step != step { continue }
+      <li>
+        <button
+          id="move-{move}"
+          class="plain"
+          aria-pressed={chosen == move}
+          on.click={pick_line(move)}
+        >
+          "{clock_time(decision.seen_at())} " <b>{decision.who().title}</b>
+          " {because(game.morning.square, @links, move)}"
+        </button>
+        if chosen == move and shows_scales { <Mind decision={decision}/> }
+      </li>
+    }
+  </ol>
+}
+
+// The scales behind a move, or else a note on how to read the diagram.
+view ScalesColumn(move: Int?) {
+  if move is some(at) {
+    <Mind decision={game.morning.square.record[at]}/>
+  } else {
+    <p class="aside mind-to-come">
+      "Each arrow is something that was on the scales when the decision was made. The thicker it is, the more it weighed. Pick anyone to see their scales."
+    </p>
+  }
 }
 
 view Mind(decision: Decision) {
