@@ -1,6 +1,6 @@
 // Whole mornings on the page. The tests of each part are beside that part.
 import test_tabs { css, wait }
-import ./helpers { approach, bus, name_button, open_page, queue, step_outside, talk, tally }
+import ./helpers { approach, bowls, bus, name_button, open_page, queue, step_outside, talk, tally }
 
 with test_tabs
 
@@ -13,6 +13,30 @@ test "the queue forms by itself, and then the clock waits for the clerk" {
     "Canon Plum", "Miss Lark", "Colonel Brace", "Old Tom",
   ]
   expect tab.texts(css("#elsewhere li")) == ["Alfie"]
+}
+
+test "Monday is won just as README.md shows" {
+  set_time_limit(120s)
+  tab = step_outside(address: "/?day=1")
+  expect tally(tab) == ["11.35", "5", "9", "3"]
+  approach(tab, "Alfie")
+  expect tab.texts(css("blockquote"))
+    == ["Wotcher! The manager's suitcase? It's his bowls. I carried it to the green for him."]
+  tab.click("“Good morning, then.”")
+  wait(3s)
+  expect tally(tab)[0] == "11.40"
+
+  approach(tab, "Posy")
+  tab.click("“{bowls}”")
+  expect tab.texts(css("blockquote")) == ["Is that all? Well! I was only stretching my legs."]
+  wait(7s)
+  expect tally(tab) == ["11.45", "3", "0", "3"]
+
+  tab.click("Wait until noon")
+  wait(4s)
+  expect tab.is_visible("When the doors opened at noon, nobody wanted a penny.")
+  tab.click("Read the evening paper")
+  expect tab.texts(css(".paper h2")) == ["Bus Late"] and tab.texts(css("nav small"))[0] == "★★"
 }
 
 test "the aunt takes her followers with her, and the rest keep their order" {
