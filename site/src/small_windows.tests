@@ -2,7 +2,6 @@
 import test_tabs { css }
 import ./helpers { approach, read_lesson, read_paper, speak_up, spend_turn, step_outside, talk }
 import ./rules/days { setup_for_market }
-import ./rules/morning { Morning }
 import ./rules/players { opening }
 
 with test_tabs

@@ -4,7 +4,7 @@ import ../words/guidance { advice_line }
 import ./advice { advice_for }
 import ./days { last_day, last_market, setup_for, setup_for_market }
 import ./evidence { Scrap }
-import ./morning { Morning, Setup }
+import ./morning { Setup }
 import ./players { opening }
 import ./plays { Turn, take_turn }
 

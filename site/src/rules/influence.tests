@@ -2,7 +2,7 @@ import ./cast { Who }
 import ./days { Address }
 import ./grounds { Grounds }
 import ./monday
-import ./morning { Morning, Setup }
+import ./morning { Morning }
 import ./players { announce, have_a_word, opening }
 import ./plays { Turn, played_until_noon }
 
